@@ -1,0 +1,40 @@
+import ./roads
+
+// It reaches Valence after three stages.
+fn from_avignon(courier: Courier, tale: Tale, sent: Int = 0) -> Rumor {
+  Rumor(courier, tale, :avignon, sent, roads.route(:avignon, :valence))
+}
+
+test "excitement builds for four days after the news comes, and fades over eight" {
+  rumors = [from_avignon(:handbills, :plain)]
+  by_day = List.filled_by(15, day => Int(in_town(rumors, :valence, day * 24).excitement))
+  expect by_day == [0, 0, 5, 11, 16, 22, 19, 16, 13, 11, 8, 5, 2, 0, 0]
+}
+
+test "different couriers add up, but two of a kind don't" {
+  handbills = from_avignon(:handbills, :plain)
+  peddler = from_avignon(:peddler, :plain, sent: -12)
+  expect in_town([handbills, handbills], :valence, 120).excitement == 22
+  expect in_town([handbills, peddler], :valence, 120).excitement == 38
+}
+
+test "angry letters take away from the excitement" {
+  rumors = [from_avignon(:handbills, :monstrous), from_avignon(:grumblers, :plain, sent: 6)]
+  expect in_town(rumors, :valence, 120)
+    == Talk { excitement: 25, distrust: 25, expects: :monstrous }
+}
+
+test "a town expects the tallest tale, from when it hears it until it has forgotten it" {
+  rumors = [from_avignon(:handbills, :monstrous, sent: 24), from_avignon(:gazette, :tall)]
+  expect in_town(rumors, :valence, 47).expects == :tall
+  expect in_town(rumors, :valence, 50).expects == :monstrous
+  expect in_town(rumors, :valence, 14 * 24).expects == :plain
+}
+
+test "Paris is less astonished for each day that it has known" {
+  rumors = [Rumor(:peddler, :tall, :fontainebleau, 0, roads.route(:fontainebleau, :paris))]
+  expect astonishment(rumors, 23) == 100
+  expect astonishment(rumors, 24) == 90
+  expect astonishment(rumors, 4 * 24) == 84
+  expect astonishment(rumors, 400 * 24) == 0
+}
