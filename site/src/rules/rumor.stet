@@ -21,8 +21,8 @@ pub table Courier | label: Str          | pace: Int | loudness: Int {
 // that the real animal can cause, and `spoils` is what the tale takes from Paris's astonishment.
 pub table Tale | label: Str        | pull: Int | letdown: Int | spoils: Int {
   plain        | "The truth"       | 100       | 0            | 2
-  tall         | "A tall tale"     | 160       | 60           | 10
-  monstrous    | "A monstrous lie" | 230       | 130          | 22
+  tall         | "A tall tale"     | 160       | 42           | 10
+  monstrous    | "A monstrous lie" | 230       | 84           | 22
 }
 
 pub Tale is Json
