@@ -1,0 +1,38 @@
+// The calendar, and what differs from one journey to the next: the weather and each town's temper.
+import random
+import ./crowd { Temper }
+import ./towns { Town }
+
+// Day 0 is 20 May 1827, and the king expects her by 9 July.
+pub const last_day = 50
+
+pub table date(day: Int) -> Text {
+  0..=11  => "{day + 20} May"
+  12..=41 => "{day - 11} June"
+  else    => "{day - 41} July"
+}
+
+// The first days are always fine, so that there's time to earn the price of a coat.
+const fine_days = 3
+
+pub type Almanac { rainy_days: List<Int>, tempers: List<Temper> }
+
+pub fn Almanac.new(seed: Int) -> Almanac {
+  var rng = random.new(seed)
+  var rainy_days = List<Int>()
+  for day in fine_days..=last_day {
+    // Rain comes in spells.
+    if rng.chance(if rainy_days.has(day - 1) { 0.55 } else { 0.17 }) { rainy_days.push(day) }
+  }
+
+  var tempers = Town.all.map(town => Temper.all[Int(town) % Temper.all.size])
+  rng.shuffle(edit tempers)
+  Almanac { rainy_days, tempers }
+}
+
+pub fn Almanac.is_raining(self, day: Int) -> Bool { @rainy_days.has(day) }
+
+// Every journey passes through the port and the capital, so luck has no say there.
+pub fn Almanac.temper(self, town: Town) -> Temper {
+  if town is :marseille | :paris { :sober } else { @tempers[Int(town)] }
+}

@@ -1,0 +1,10 @@
+expect [0, 11, 12, 41, 42, last_day].map(date)
+  == ["20 May", "31 May", "1 June", "30 June", "1 July", "9 July"]
+
+expect Almanac(1) == Almanac(1) and Almanac(1) != Almanac(2)
+
+test "every journey begins in fine weather, among sober people" (seed: Int) {
+  almanac = Almanac(seed)
+  expect not [0, 1, 2].any(day => almanac.is_raining(day))
+  expect almanac.temper(:marseille) == :sober
+}
