@@ -1,0 +1,183 @@
+// The whole state of a game, and the moves that change it.
+import json { Json }
+import ./almanac { Almanac, last_day }
+import ./box_office { BoxOffice, Price }
+import ./crowd { Audience, Showing }
+import ./giraffe { Bales, Giraffe, Lodging, Place, cart_bales, coat_days }
+import ./publicity { Commission }
+import ./rumor { Rumor, hours_per_day }
+import ./talk { Percent }
+import ./towns { Town }
+
+pub const coat_price = 140
+
+// Showing, walking and resting each take a day, and the other moves take no time.
+pub type Move =
+  | show(Price)
+  | walk(Town)
+  | rest(Lodging)
+  | buy_hay(Bales)
+  | buy_coat
+  | hire(Commission)
+
+pub Move is Json
+
+pub table Refusal | reason: Str {
+  ended           | "The journey is over."
+  in_paris        | "Paris is waiting to see her."
+  tired           | "She’s tired, and won’t take another step."
+  no_road         | "No road leads there."
+  out_of_town     | "There’s nothing out here but fields."
+  not_a_city      | "Only a city has one."
+  cart_full       | "The cart won’t hold that much."
+  coat_is_new     | "Her coat is as good as new."
+  too_poor        | "You can’t afford it."
+}
+
+// A line of the accounts. `place` is where she was before the move.
+pub data Entry { day: Int, place: Place, move: Move, francs: Int, showing: Showing? = none }
+
+pub type Ending = presented(astonishment: Percent) | too_late
+
+pub type Journey {
+  pub readonly almanac: Almanac,
+  pub readonly day: Int = 0,
+  pub readonly purse: Int = 0,
+  pub readonly giraffe: Giraffe = Giraffe(),
+  pub readonly box_office: BoxOffice = BoxOffice(),
+  pub readonly rumors: List<Rumor>,
+  pub readonly journal: List<Entry> = [],
+  pub readonly ending: Ending? = none,
+}
+  claim @purse >= 0
+  claim @purse == @journal.sum(entry => entry.francs)
+
+pub fn Journey.new(seed: Int) -> Journey {
+  claim result.purse == 0
+
+  Journey { almanac: Almanac(seed), rumors: [publicity.sailors_gossip()] }
+}
+
+pub fn Journey.hour(self) -> Int { @day * hours_per_day }
+
+// The town that she's in, or none on the road.
+pub fn Journey.town(self) -> Town? { @giraffe.place.town() }
+
+pub fn Journey.is_raining(self) -> Bool { @almanac.is_raining(@day) }
+
+pub fn Journey.astonishment(self) -> Percent {
+  if @ending is some(:presented(at_debut)) { at_debut } else { talk.astonishment(@rumors, @hour()) }
+}
+
+// What would come of showing her there today.
+pub fn Journey.showing(self, town: Town, price: Price) -> Showing {
+  audience = Audience {
+    town,
+    temper: @almanac.temper(town),
+    talk: talk.in_town(@rumors, town, @hour()),
+    is_raining: @is_raining(),
+  }
+
+  audience.showing(@box_office, price)
+}
+
+// Nothing is for sale on the road.
+pub fn Journey.cost(self, move: Move) -> Int {
+  claim result >= 0
+
+  town = @town() else return 0
+  match move {
+    :show(_) | :walk(_) => 0
+    :rest(lodging) => lodging.cost
+    :buy_hay(bales) => bales * town.hay_price
+    :buy_coat => coat_price
+    :hire(commission) => commission.medium.cost(town)
+  }
+}
+
+fn Move.needs_city(self) -> Bool {
+  self == :rest(:orangery) or (self is :hire(commission) and commission.medium.needs_printer())
+}
+
+// Why a move can't be made, or none if it can.
+pub fn Journey.refusal(self, move: Move) -> Refusal? {
+  if @ending is not none { return :ended }
+  if @town() == :paris and move is not :show(_) { return :in_paris }
+  if move is :walk(to) {
+    if @giraffe.is_tired() { return :tired }
+    return if @giraffe.road_to(to) is none { :no_road } else { none }
+  }
+
+  if move == :rest(:field) { return none }
+  town = @town() else return :out_of_town
+  if move.needs_city() and not town.is_city { return :not_a_city }
+  if move is :buy_hay(bales) and @giraffe.hay + bales > cart_bales { return :cart_full }
+  if move == :buy_coat and @giraffe.coat == coat_days { return :coat_is_new }
+  if @cost(move) > @purse { :too_poor } else { none }
+}
+
+pub fn Journey.allows(self, move: Move) -> Bool { @refusal(move) is none }
+
+pub fn Journey.play(edit self, move: Move) {
+  claim if fails { identical(self, old self) }
+
+  // A tired giraffe stays where she is, whatever the move, and a rested one never refuses a road.
+  claim if old @giraffe.fatigue >= 8 { @giraffe.place == old @giraffe.place }
+  claim if move is :walk(to) and old @ending is none and old @town() != :paris {
+    succeeds == (old @giraffe.fatigue < 8 and old @giraffe.road_to(to) is not none)
+  }
+
+  // News that has been sent never changes, and more can only start from where she is, from now on.
+  claim every i in 0..old @rumors.size { @rumors.get(i) == old @rumors[i] }
+  claim every i in old @rumors.size..@rumors.size {
+    old @town() == @rumors[i].origin and @rumors[i].sent >= old @day * 24
+  }
+
+  // Money only comes from residents who are paying for their first sight.
+  claim if move is :show(price) and old @town() is some(town) {
+    (@purse - old @purse) * 20 <= (@box_office.paid(town) - old @box_office.paid(town)) * price
+  } else {
+    @purse <= old @purse
+  }
+
+  if @refusal(move) is some(refusal) { fail refusal }
+
+  var entry = Entry { day: @day, place: @giraffe.place, move, francs: -@cost(move) }
+  match move {
+    :show(price) => {
+      showing = @showing(@here(), price)
+      @hold(showing)
+      entry = Entry { ..entry, francs: showing.profit(), showing }
+    }
+    :walk(to) => @giraffe.walk(to, @is_raining())
+    :rest(lodging) => @giraffe.rest(lodging, @is_raining())
+    :buy_hay(bales) => @giraffe.load_hay(bales)
+    :buy_coat => @giraffe.put_on_new_coat()
+    :hire(commission) => @rumors.push(commission.rumor(@here(), @hour()))
+  }
+
+  @purse += entry.francs
+  @journal.push(entry)
+  if move.takes_a_day() { @end_day() }
+}
+
+pub fn Move.takes_a_day(self) -> Bool { self is :show(_) | :walk(_) | :rest(_) }
+
+fn Journey.here(self) -> Town { @town() else panic("that move is refused on the road") }
+
+fn Journey.hold(edit self, showing: Showing) {
+  proved require 0 <= showing.crowd <= showing.town.residents - @box_office.paid(showing.town)
+
+  @box_office.admit(showing.town, showing.crowd)
+  @giraffe.pose(showing.mood.strain)
+  if showing.town == :paris {
+    @ending = :presented(@astonishment())
+  } else if publicity.word_of_mouth(showing, @hour() + hours_per_day) is some(word) {
+    @rumors.push(word)
+  }
+}
+
+fn Journey.end_day(edit self) {
+  @day += 1
+  if @day >= last_day and @town() != :paris { @ending = :too_late }
+}

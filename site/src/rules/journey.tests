@@ -1,0 +1,68 @@
+import ./rumor { Courier }
+
+fn after(moves: [Move]) -> Journey {
+  var journey = Journey(1)
+  for move in moves { journey.play(move) }
+  journey
+}
+
+const handbills = Move.hire(Commission { medium: :handbills, tale: :monstrous })
+
+test "she lands with no money, and the first crowd fills the purse" {
+  expect after([:buy_hay(1)]) fails Refusal.too_poor
+
+  // Half of Marseille's 7,000 are interested, and half of those will pay 8 sous.
+  journey = after([:show(8)])
+  expect (journey.day, journey.purse, journey.box_office.paid(:marseille)) == (1, 700, 1750)
+}
+
+test "the same people don't pay again the next day" {
+  expect after([:show(8), :show(8)]).purse == 700
+}
+
+test "hay, coats, rumors and lodging are paid for from the purse" {
+  peddler = Move.hire(Commission { medium: :peddler(:avignon), tale: :plain })
+  journey = after([:show(8), :buy_hay(3), :buy_coat, peddler, :rest(:stable)])
+  expect journey.journal.map(entry => entry.francs) == [700, -60, -140, -75, -120]
+  expect (journey.day, journey.giraffe.hay, journey.giraffe.coat) == (2, 4, 4)
+}
+
+test "each move that can't be made has its reason" {
+  expect after([:walk(:paris)]) fails Refusal.no_road
+  expect after([:walk(:arles), :show(8)]) fails Refusal.out_of_town
+  expect after([:show(8), :walk(:aix), handbills]) fails Refusal.not_a_city
+  expect after([:show(8), :walk(:aix), :rest(:orangery)]) fails Refusal.not_a_city
+  expect after([:show(8), :buy_hay(9)]) fails Refusal.cart_full
+  expect after([:show(8), :buy_coat, :buy_coat]) fails Refusal.coat_is_new
+}
+
+test "she stops a stage short of an excited town, until she has rested" {
+  var journey = after([:show(8), handbills, :walk(:aix), :walk(:gap), :walk(:gap)])
+  expect talk.in_town(journey.rumors, :gap, journey.hour()).excitement > 0
+  expect journey.play(:walk(:gap)) fails Refusal.tired
+  while journey.giraffe.is_tired() { journey.play(:rest(:field)) }
+  journey.play(:walk(:gap))
+  expect journey.town() == :gap
+}
+
+test "a crowd that was lied to sends bad news up the road the next morning" {
+  journey = after([:show(12), handbills, :rest(:field), :rest(:field), :show(10)])
+  news = journey.rumors.last() else panic("there are no rumors")
+  expect (news.courier, news.origin, news.sent) == (Courier.rioters, Town.marseille, 4 * 24)
+}
+
+test "the king's patience ends on 9 July" {
+  var journey = after(List.filled(49, Move.rest(:field)))
+  expect journey.ending is none
+  journey.play(:rest(:field))
+  expect journey.ending == :too_late
+  expect journey.play(:rest(:field)) fails Refusal.ended
+}
+
+test "a move is made just when it's allowed" (seed: u8, moves: List<Move>) {
+  var journey = Journey(seed)
+  journey.play(:show(8))
+  for move in moves {
+    if journey.allows(move) { journey.play(move) } else { expect journey.play(move) fails _ }
+  }
+}
