@@ -3,8 +3,8 @@ import random
 import ./crowd { Temper }
 import ./towns { Town }
 
-// Day 0 is 20 May 1827, and the king expects her by 9 July.
-pub const last_day = 50
+// Day 0 is 20 May 1827, and the king expects her in eight weeks, by 15 July.
+pub const last_day = 56
 
 pub table date(day: Int) -> Text {
   0..=11  => "{day + 20} May"

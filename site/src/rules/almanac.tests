@@ -1,5 +1,5 @@
 expect [0, 11, 12, 41, 42, last_day].map(date)
-  == ["20 May", "31 May", "1 June", "30 June", "1 July", "9 July"]
+  == ["20 May", "31 May", "1 June", "30 June", "1 July", "15 July"]
 
 expect Almanac(1) == Almanac(1) and Almanac(1) != Almanac(2)
 

@@ -7,10 +7,10 @@ import ./towns { Town }
 // `curiosity` is the percentage who'd come without having heard a word, and `wrath` is a
 // percentage of the usual anger.
 pub table Temper | label: Str    | curiosity: Int | wrath: Int {
-  sober          | "Sober"       | 10             | 100
-  curious        | "Curious"     | 25             | 100
-  credulous      | "Credulous"   | 10             | 50
-  quarrelsome    | "Quarrelsome" | 10             | 160
+  sober          | "Sober"       | 5              | 100
+  curious        | "Curious"     | 20             | 100
+  credulous      | "Credulous"   | 5              | 50
+  quarrelsome    | "Quarrelsome" | 5              | 160
 }
 
 // `refunds` is a percentage of the takings, and `strain` is the fatigue that the day causes.

@@ -8,20 +8,20 @@ fn valence(excitement: Percent, expects: Tale = :plain, temper: Temper = :sober)
   }
 }
 
-expect valence(0).showing(BoxOffice(), 10).crowd == 175
-expect valence(0, temper: :curious).showing(BoxOffice(), 10).crowd == 437
-expect valence(100).showing(BoxOffice(), 10).crowd == 1750
-expect valence(100).showing(BoxOffice(), 10).takings == 875
+expect valence(0).showing(BoxOffice(), 10).crowd == 87
+expect valence(0, temper: :curious).showing(BoxOffice(), 10).crowd == 350
+expect valence(100).showing(BoxOffice(), 10).crowd == 1662
+expect valence(100).showing(BoxOffice(), 10).takings == 831
 expect valence(100).showing(BoxOffice(), 20).crowd == 0
-expect Audience { ..valence(100), is_raining: true }.showing(BoxOffice(), 10).crowd == 1155
+expect Audience { ..valence(100), is_raining: true }.showing(BoxOffice(), 10).crowd == 1102
 
 test "a second showing draws only those who haven't paid" {
   var box_office = BoxOffice()
-  box_office.admit(:valence, 1750)
+  box_office.admit(:valence, 1662)
   box_office.admit(:lyon, 9000)
   expect valence(100).showing(box_office, 10).crowd == 0
   expect valence(100).showing(box_office, 15).crowd == 0
-  expect valence(100).showing(box_office, 5).crowd == 875
+  expect valence(100).showing(box_office, 5).crowd == 831
 }
 
 test "the mood depends on the tale, the price and the town's temper" {
@@ -34,7 +34,7 @@ test "the mood depends on the tale, the price and the town's temper" {
 
 test "rioters take back two fifths of the takings" {
   riot = valence(100, expects: :monstrous).showing(BoxOffice(), 10)
-  expect (riot.anger, riot.mood, riot.refunds, riot.profit()) == (56, :rioting, 350, 525)
+  expect (riot.anger, riot.mood, riot.refunds, riot.profit()) == (56, :rioting, 332, 499)
 }
 
 test "an empty yard can't riot" {

@@ -51,8 +51,8 @@ test "a crowd that was lied to sends bad news up the road the next morning" {
   expect (news.courier, news.origin, news.sent) == (Courier.rioters, Town.marseille, 4 * 24)
 }
 
-test "the king's patience ends on 9 July" {
-  var journey = after(List.filled(49, Move.rest(:field)))
+test "the king's patience ends on 15 July" {
+  var journey = after(List.filled(55, Move.rest(:field)))
   expect journey.ending is none
   journey.play(:rest(:field))
   expect journey.ending == :too_late

@@ -8,11 +8,11 @@ pub const hours_per_day = 24
 // Who carries the news. `pace` is the hours that they take over a stage, and `loudness` is the
 // excitement that they raise at best. The last four are nobody's employees.
 pub table Courier | label: Str          | pace: Int | loudness: Int {
-  peddler         | "Your peddler"      | 12        | 16
-  handbills       | "Your handbills"    | 8         | 22
-  gazette         | "The gazette"       | 4         | 28
-  sailors         | "The ship's crew"   | 48        | 45
-  admirers        | "Admirers"          | 14        | 14
+  peddler         | "Your peddler"      | 12        | 20
+  handbills       | "Your handbills"    | 8         | 28
+  gazette         | "The gazette"       | 4         | 36
+  sailors         | "The ship's crew"   | 48        | 50
+  admirers        | "Admirers"          | 14        | 8
   grumblers       | "Angry letters"     | 6         | -25
   rioters         | "Reports of a riot" | 4         | -45
 }

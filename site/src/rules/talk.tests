@@ -8,20 +8,20 @@ fn from_avignon(courier: Courier, tale: Tale, sent: Int = 0) -> Rumor {
 test "excitement builds for four days after the news comes, and fades over eight" {
   rumors = [from_avignon(:handbills, :plain)]
   by_day = List.filled_by(15, day => Int(in_town(rumors, :valence, day * 24).excitement))
-  expect by_day == [0, 0, 5, 11, 16, 22, 19, 16, 13, 11, 8, 5, 2, 0, 0]
+  expect by_day == [0, 0, 7, 14, 21, 28, 24, 21, 17, 14, 10, 7, 3, 0, 0]
 }
 
 test "different couriers add up, but two of a kind don't" {
   handbills = from_avignon(:handbills, :plain)
   peddler = from_avignon(:peddler, :plain, sent: -12)
-  expect in_town([handbills, handbills], :valence, 120).excitement == 22
-  expect in_town([handbills, peddler], :valence, 120).excitement == 38
+  expect in_town([handbills, handbills], :valence, 120).excitement == 28
+  expect in_town([handbills, peddler], :valence, 120).excitement == 48
 }
 
 test "angry letters take away from the excitement" {
   rumors = [from_avignon(:handbills, :monstrous), from_avignon(:grumblers, :plain, sent: 6)]
   expect in_town(rumors, :valence, 120)
-    == Talk { excitement: 25, distrust: 25, expects: :monstrous }
+    == Talk { excitement: 39, distrust: 25, expects: :monstrous }
 }
 
 test "a town expects the tallest tale, from when it hears it until it has forgotten it" {
