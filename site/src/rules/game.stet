@@ -1,0 +1,37 @@
+// A game as it's saved: a seed and the moves that were made. Everything else is worked out by
+// playing those again, so not even a save that was edited by hand can break a rule.
+import json { Json }
+import ./journey { Journey, Move }
+
+pub data Game { seed: Int, moves: List<Move> = [] }
+pub Game is Json
+
+// The journey just before the move that took up `day`. A move that the rules refuse is passed over.
+pub fn Game.on_day(self, day: Int) -> Journey {
+  var journey = Journey(@seed)
+  for move in @moves {
+    if journey.day == day and move.takes_a_day() { break }
+    journey.play(move) catch _ { continue }
+  }
+
+  journey
+}
+
+pub fn Game.latest(self) -> Journey { @on_day(Int.max_value()) }
+
+// Does nothing if the move is refused. A walk goes on until she arrives, or will go no farther.
+pub fn Game.play(edit self, move: Move) {
+  var journey = @latest()
+  loop {
+    journey.play(move) catch _ { return }
+    @moves.push(move)
+    if move is not :walk(_) or journey.town() is not none { return }
+  }
+}
+
+// A purchase can be taken back until the day is over.
+pub fn Game.can_take_back(self) -> Bool { @moves.last() is some(move) and not move.takes_a_day() }
+
+pub fn Game.take_back(edit self) {
+  if @can_take_back() { _ = @moves.pop() }
+}

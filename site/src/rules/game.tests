@@ -1,0 +1,31 @@
+fn after(moves: [Move]) -> Game {
+  var game = Game { seed: 1 }
+  for move in moves { game.play(move) }
+  game
+}
+
+test "a walk goes on until she arrives" {
+  journey = after([:walk(:arles)]).latest()
+  expect journey.day == 2 and journey.town() == :arles
+}
+
+test "a walk stops where she tires" {
+  expect after([:walk(:aix), :walk(:gap)]).latest().giraffe.place == :on_road(:aix, :gap, 2)
+}
+
+test "an earlier day includes what was bought on it" {
+  game = after([:show(8), :buy_coat, :walk(:aix), :buy_hay(1)])
+  expect [0, 1, 2].map(day => game.on_day(day).purse) == [0, 560, 542]
+}
+
+test "only today's purchases can be taken back" {
+  var game = after([:show(8), :buy_coat])
+  game.take_back()
+  game.take_back()
+  expect game.moves == [:show(8)]
+}
+
+test "a refused move isn't saved, and has no effect if someone writes it in" {
+  expect after([:walk(:paris)]).moves.is_empty()
+  expect Game { seed: 1, moves: [:walk(:paris), :buy_coat] }.latest() == Journey(1)
+}
