@@ -1,0 +1,29 @@
+// The map of France, with the procession on it.
+import extra/zoomable { Zoomable }
+import ../art/giraffe_figure { GiraffeFigure }
+import ../rules/towns { Town }
+import ../state
+import ./country { Country }
+import ./geometry
+import ./town_marker { TownMarker }
+
+pub view RoadMap() {
+  <Zoomable label="Map of the coaching roads" most={4.0}>
+    <svg class="map" viewBox="0 20 680 830" role="group" aria-label="Towns">
+      <Country/>
+      for town in Town.all { <TownMarker town={town}/> }
+      <Procession/>
+    </svg>
+  </Zoomable>
+}
+
+view Procession() {
+  live heading = if state.activity?.move is some(:walk(to)) { some(to) } else { none }
+  live point = geometry.giraffe_point(state.journey.giraffe.place, @heading, state.part_of_day)
+
+  <g class="procession" transform="translate({@point.text()})">
+    <g transform="scale(-0.32 0.32)">
+      <GiraffeFigure is_walking={@heading is not none} is_lying={state.journey.giraffe.is_tired()}/>
+    </g>
+  </g>
+}
