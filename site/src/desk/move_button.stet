@@ -1,0 +1,23 @@
+import ../rules/journey { Move }
+import ../state
+import ../words
+
+// A button that makes a move. It shows the cost, and either the hint or why the move is refused.
+pub view MoveButton(move: Move, label: Str, hint: Str, is_primary: Bool = false) {
+  refusal = state.journey.refusal(move)
+  cost = state.journey.cost(move)
+  note = refusal?.reason else hint
+
+  <button
+    class="move"
+    class.primary={is_primary}
+    aria-label={label}
+    aria-description={if cost > 0 { "{cost} francs. {note}" } else { "{note}" }}
+    disabled={refusal is not none or state.is_time_passing}
+    on.click={state.play(move)}
+  >
+    <b>{label}</b>
+    if cost > 0 { <span class="cost">{words.francs(cost)}</span> }
+    <small>{note}</small>
+  </button>
+}

@@ -1,0 +1,106 @@
+// Walking, resting and buying what she needs.
+import icons { Icon }
+import ../rules/almanac
+import ../rules/giraffe { Bales, Lodging, cart_bales, coat_days, hardship }
+import ../rules/outlook
+import ../rules/roads
+import ../rules/towns { Town }
+import ../state
+import ../words
+import ./move_button { MoveButton }
+
+const forecast_days = 7
+
+pub view Travel() {
+  <Weather/>
+  <div class="choices">
+    <section><h3>"Walk"</h3><Roads/></section>
+    <section><h3>"Rest for a day"</h3><Lodgings/></section>
+    if state.journey.town() is not none { <section><h3>"Buy"</h3><Market/></section> }
+  </div>
+  <Progress/>
+}
+
+view Weather() {
+  today = state.journey.day
+
+  <ol class="weather" aria-label="The weather ahead">
+    for day in today..today + forecast_days {
+      is_raining = state.journey.almanac.is_raining(day)
+      <li class.rain={is_raining}>
+        <span role="img" aria-label={if is_raining { "Rain" } else { "Fine" }}>
+          <Icon name={if is_raining { icons.cloud_rain } else { icons.sun }}/>
+        </span>
+        if day == today { "Today" } else { {almanac.date(day)} }
+      </li>
+    }
+  </ol>
+}
+
+view Roads() {
+  for town in Town.all.sorted_by(other => other.y) {
+    road = state.journey.giraffe.road_to(town) else continue
+    <MoveButton move={:walk(town)} label="To {town.label}" hint={road_hint(town, road)}/>
+  }
+}
+
+fn road_hint(to: Town, road: roads.Road) -> Text {
+  journey = state.journey
+  walked = if journey.giraffe.place is :on_road(_, _, stages) { stages } else { 0 }
+  var hint = words.days(road.stages - walked) + if road.is_steep { ", steep." } else { "." }
+  if outlook.stages_before_tiring(journey, to) is some(stages) {
+    hint += " She’ll tire after {stages}."
+  }
+
+  if journey.giraffe.hay < road.stages - walked { hint += " Not enough hay!" }
+  hint
+}
+
+view Lodgings() {
+  for lodging in Lodging.all {
+    if lodging != :field and state.journey.town() is none { continue }
+    <MoveButton move={:rest(lodging)} label={lodging.label} hint={rest_hint(lodging)}/>
+  }
+}
+
+fn rest_hint(lodging: Lodging) -> Text {
+  var rested = copy state.journey.giraffe
+  rested.rest(lodging, state.journey.is_raining())
+  "Fatigue {state.journey.giraffe.fatigue} → {rested.fatigue}"
+}
+
+view Market() {
+  animal = state.journey.giraffe
+  room = Bales(max(1, cart_bales - animal.hay))
+  coat_hint = if animal.coat == 0 {
+    "Lasts {coat_days} wet days. She has none."
+  } else {
+    "Hers has {words.days(animal.coat)} of rain left in it."
+  }
+
+  <MoveButton
+    move={:buy_hay(1)}
+    label="A bale of hay"
+    hint="A day without adds {hardship} fatigue."
+  />
+  <MoveButton
+    move={:buy_hay(room)}
+    label="Fill the cart"
+    hint="There’s room for {words.bales(room)}."
+  />
+  <MoveButton move={:buy_coat} label="A raincoat" hint={coat_hint}/>
+}
+
+view Progress() {
+  arrival = outlook.likely_arrival(state.journey, :paris)
+  is_late = arrival > almanac.last_day
+
+  <p class="progress" class.late={is_late}>
+    "Paris is {words.stages(outlook.stages_to(state.journey, :paris))} away. "
+    if is_late {
+      "At her usual pace she’ll be {words.days(arrival - almanac.last_day)} late!"
+    } else {
+      "At her usual pace she’d be there about {almanac.date(arrival)}."
+    }
+  </p>
+}

@@ -1,0 +1,53 @@
+import test_tabs { css, wait }
+import ../helpers { figures, hint, open_after, spend_time }
+
+with test_tabs
+
+test "a walk passes a day at a time" {
+  tab = open_after([])
+  expect figures(tab) == ["20 May", "0 fr", "3 bales", "0", "100%"]
+  tab.click("To Arles")
+  wait(1.2s)
+  expect figures(tab) == ["21 May", "0 fr", "2 bales", "2", "100%"]
+  expect tab.is_disabled("Open field")
+  wait(1s)
+  expect figures(tab) == ["22 May", "0 fr", "1 bale", "4", "100%"]
+  expect tab.attribute(css(".procession"), "transform") == "translate(436.0 746.0)"
+}
+
+test "she stops where the page said that she would, and goes on after a rest" {
+  tab = open_after([:walk(:aix)])
+  expect hint(tab, "To Gap") == "3 days, steep. She’ll tire after 2. Not enough hay!"
+  spend_time(tab, "To Gap")
+  expect tab.is_disabled("To Gap")
+  expect hint(tab, "To Gap") == "She’s tired, and won’t take another step."
+  expect hint(tab, "Open field") == "Fatigue 8 → 6"
+  spend_time(tab, "Open field")
+  expect figures(tab) == ["24 May", "0 fr", "0 bales", "6", "100%"]
+  expect hint(tab, "To Gap") == "1 day, steep. Not enough hay!"
+}
+
+test "hay, a coat and a stable cost what their buttons say" {
+  tab = open_after([:show(8)])
+  expect tab.texts(css(".cost")) == ["120 fr", "300 fr", "20 fr", "160 fr", "140 fr"]
+  tab.click("Fill the cart")
+  tab.click("A raincoat")
+  expect tab.is_disabled("A bale of hay") and tab.is_disabled("A raincoat")
+  spend_time(tab, "Inn stable")
+  expect figures(tab) == ["22 May", "280 fr", "9 bales", "0", "100%"]
+}
+
+test "a double click spends one day, and a reload in the middle of it loses nothing" {
+  tab = open_after([])
+  tab.double_click("Open field")
+  tab.reload()
+  expect figures(tab)[0] == "21 May"
+}
+
+test "the forecast shows the wet days, and the page warns of being late" {
+  tab = open_after(List.filled(17, :rest(:field)))
+  expect tab.texts(css(".weather .rain")) == ["8 June", "9 June", "11 June"]
+  expect tab.is_visible("Paris is 18 stages away. At her usual pace she’d be there about 11 July.")
+  for _ in 0..5 { spend_time(tab, "Open field") }
+  expect tab.is_visible("Paris is 18 stages away. At her usual pace she’ll be 1 day late!")
+}

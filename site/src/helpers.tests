@@ -1,0 +1,30 @@
+import json
+import test_tabs { BrowserTab, css, open_blank_tab, wait }
+import ./rules/game { Game }
+import ./rules/journey { Move }
+
+// Opens the page on a game in which these moves have been made.
+pub fn open_after(moves: [Move]) -> BrowserTab {
+  var game = Game { seed: 1827 }
+  for move in moves { game.play(move) }
+  tab = open_blank_tab()
+  tab.store(:local, "game", json.encode(game))
+  tab.set_frame_rate(10)
+  tab.visit("/")
+  tab
+}
+
+// Presses a button, and waits for as long as the longest walk takes.
+pub fn spend_time(tab: BrowserTab, label: Str) {
+  tab.click(label)
+  wait(4s)
+}
+
+// The date, the purse, the hay, her fatigue and Paris's astonishment.
+pub fn figures(tab: BrowserTab) -> List<Text> {
+  tab.texts(css(":is(#date, #purse, #hay, #fatigue, #astonishment) dd"))
+}
+
+pub fn hint(tab: BrowserTab, label: Str) -> Text {
+  tab.texts(css("[aria-label='{label}'] small")).join("")
+}

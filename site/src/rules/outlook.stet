@@ -1,0 +1,54 @@
+// What the page tells a player about the days ahead.
+import ./giraffe { Lodging, effort, tired_at }
+import ./journey { Journey }
+import ./roads { Road }
+import ./towns { Town }
+
+// How many stages she'd walk toward a town before refusing, or none if she'd get there.
+pub fn stages_before_tiring(take journey: Journey, to: Town) -> Int? {
+  var stages = 0
+  while not journey.giraffe.is_tired() {
+    journey.play(:walk(to)) catch _ { return none }
+    if journey.town() == to { return none }
+    stages += 1
+  }
+
+  stages
+}
+
+// The roads to a town, each with the stages of it that she has yet to walk.
+fn way_to(journey: Journey, town: Town) -> List<(Road, Int)> {
+  var way = List<(Road, Int)>()
+  start = match journey.giraffe.place {
+    :in_town(here) => here
+    :on_road(from, to, walked) => {
+      if roads.between(from, to) is some(road) { way.push((road, road.stages - walked)) }
+      to
+    }
+  }
+
+  for hop in roads.route(start, town) {
+    if roads.between(hop.from, hop.to) is some(road) { way.push((road, road.stages)) }
+  }
+
+  way
+}
+
+pub fn stages_to(journey: Journey, town: Town) -> Int {
+  way_to(journey, town).sum(((_, stages)) => stages)
+}
+
+// The day on which she'd arrive if she left now. It's an estimate, which supposes that she's kept
+// fed and dry, rests in a field when she's tired, and is shown once in each town on the way.
+pub fn likely_arrival(journey: Journey, town: Town) -> Int {
+  var day = journey.day, fatigue = Int(journey.giraffe.fatigue)
+  for i, (road, stages) in way_to(journey, town) {
+    if i > 0 { (day, fatigue) = (day + 1, fatigue + 1) }
+    for _ in 0..stages {
+      while fatigue >= tired_at { (day, fatigue) = (day + 1, fatigue - Lodging.field.relief) }
+      (day, fatigue) = (day + 1, fatigue + effort(road))
+    }
+  }
+
+  day
+}
