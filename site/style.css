@@ -20,6 +20,10 @@
 
 body, main.light { background: #eadfc2; color: var(--ink); }
 
+p { margin: 0; line-height: 1.35; }
+h3 { margin: 0; color: var(--faded-ink); font: 700 13px var(--font-sans); letter-spacing: 0.1em; text-transform: uppercase; }
+[role="tab"] { font-size: 17px; }
+
 @media (prefers-reduced-motion: reduce) {
   svg * { animation: none !important; }
 }

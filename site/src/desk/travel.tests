@@ -5,6 +5,7 @@ with test_tabs
 
 test "a walk passes a day at a time" {
   tab = open_after([])
+  tab.click("Travel")
   expect figures(tab) == ["20 May", "0 fr", "3 bales", "0", "100%"]
   tab.click("To Arles")
   wait(1.2s)
@@ -17,6 +18,7 @@ test "a walk passes a day at a time" {
 
 test "she stops where the page said that she would, and goes on after a rest" {
   tab = open_after([:walk(:aix)])
+  tab.click("Travel")
   expect hint(tab, "To Gap") == "3 days, steep. She’ll tire after 2. Not enough hay!"
   spend_time(tab, "To Gap")
   expect tab.is_disabled("To Gap")
@@ -29,6 +31,7 @@ test "she stops where the page said that she would, and goes on after a rest" {
 
 test "hay, a coat and a stable cost what their buttons say" {
   tab = open_after([:show(8)])
+  tab.click("Travel")
   expect tab.texts(css(".cost")) == ["120 fr", "300 fr", "20 fr", "160 fr", "140 fr"]
   tab.click("Fill the cart")
   tab.click("A raincoat")
@@ -39,6 +42,7 @@ test "hay, a coat and a stable cost what their buttons say" {
 
 test "a double click spends one day, and a reload in the middle of it loses nothing" {
   tab = open_after([])
+  tab.click("Travel")
   tab.double_click("Open field")
   tab.reload()
   expect figures(tab)[0] == "21 May"
@@ -46,6 +50,7 @@ test "a double click spends one day, and a reload in the middle of it loses noth
 
 test "the forecast shows the wet days, and the page warns of being late" {
   tab = open_after(List.filled(17, :rest(:field)))
+  tab.click("Travel")
   expect tab.texts(css(".weather .rain")) == ["8 June", "9 June", "11 June"]
   expect tab.is_visible("Paris is 18 stages away. At her usual pace she’d be there about 11 July.")
   for _ in 0..5 { spend_time(tab, "Open field") }

@@ -1,0 +1,17 @@
+.booth { display: grid; grid-template-columns: minmax(0, 2fr) minmax(160px, 1fr); gap: 20px; align-items: center; }
+svg { display: block; width: 100%; height: clamp(110px, 19dvh, 190px); }
+input { width: 100%; margin: 6px 0 0; }
+
+rect { fill: currentColor; opacity: 0.35; cursor: pointer; }
+rect:hover { opacity: 0.6; }
+rect.chosen { opacity: 1; }
+
+dl { display: grid; grid-template-columns: auto 1fr; margin: 0; gap: 0; }
+dt, dd { margin: 0; border-bottom: 1px dotted var(--rule); line-height: 36px; }
+dt { color: var(--faded-ink); font-size: 16px; font-weight: 400; }
+dd { font-size: 19px; font-weight: 700; text-align: end; }
+
+.mood-delighted { color: var(--good); }
+.mood-doubtful { color: #8a6a12; }
+.mood-angry { color: #b9500f; }
+.mood-rioting { color: #941616; }

@@ -1,0 +1,50 @@
+import test_tabs { css }
+import ../helpers { figures, hint, open_after, spend_time }
+import ../rules/publicity { Commission }
+
+with test_tabs
+
+const open_gates = "Open the gates for a day"
+
+test "a showing earns what was forecast" {
+  tab = open_after([])
+  expect tab.texts(css("#forecast dd")) == ["8 sous", "1,750", "Delighted", "700 fr"]
+  expect tab.attribute(css("rect.chosen"), "height") == "102"
+  tab.type("Admission", "12")
+  expect tab.texts(css("#forecast dd")) == ["12 sous", "875", "Delighted", "525 fr"]
+  expect tab.attribute(css("rect.chosen"), "height") == "77"
+  spend_time(tab, open_gates)
+  expect figures(tab) == ["21 May", "525 fr", "2 bales", "1", "100%"]
+}
+
+test "only a lower price brings anyone on the second day" {
+  tab = open_after([:show(8)])
+  expect tab.texts(css("#audience")) == [
+    "Marseille is 43% excited, and expects a giraffe. 1,750 have paid already, and won’t again.",
+  ]
+  expect hint(tab, open_gates) == "Nobody new would come at this price."
+
+  // Of the 3,010 who are interested, 2,257 would pay 4 sous.
+  tab.type("Admission", "4")
+  expect tab.texts(css("#forecast dd")) == ["4 sous", "507", "Delighted", "101 fr"]
+}
+
+test "a riot is forecast, with what it will cost" {
+  lie = Commission { medium: :handbills, tale: :monstrous }
+  tab = open_after([:show(12), :hire(lie), :rest(:field), :rest(:field)])
+
+  // The crew's 31%, the admirers' 4% and the handbills' 32% interest 4,550. Half would pay, and 875
+  // already have.
+  expect tab.texts(css("#forecast dd")) == ["8 sous", "1,400", "Rioting", "336 fr"]
+  expect hint(tab, open_gates).starts_with("They’ll take 224 fr back. Half of France")
+}
+
+test "each town starts at its own price, and there's no showing on the road" {
+  tab = open_after([])
+  tab.click("Travel")
+  spend_time(tab, "To Aix")
+  expect tab.value("Admission") == "13"
+  tab.click("Travel")
+  spend_time(tab, "To Gap")
+  expect tab.is_disabled("Show her")
+}
