@@ -24,6 +24,12 @@ p { margin: 0; line-height: 1.35; }
 h3 { margin: 0; color: var(--faded-ink); font: 700 13px var(--font-sans); letter-spacing: 0.1em; text-transform: uppercase; }
 [role="tab"] { font-size: 17px; }
 
+/* Each kind of news has one color, wherever it's drawn. */
+.tone-plain { --tone: #1f7f86; }
+.tone-tall { --tone: #c9740a; }
+.tone-monstrous { --tone: #7d3c98; }
+.tone-bad { --tone: var(--anger); }
+
 @media (prefers-reduced-motion: reduce) {
   svg * { animation: none !important; }
 }

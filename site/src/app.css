@@ -10,3 +10,6 @@
 
 .atlas { position: sticky; top: 12px; border: 4px double var(--ink); background: var(--land); }
 .desk { display: grid; grid-template-columns: minmax(0, 1fr); gap: 8px; }
+
+.atlas :global(.zoomable-buttons) { inset: 8px auto auto 8px; }
+.inset { position: absolute; bottom: 10px; left: 10px; width: 44%; }

@@ -1,20 +1,31 @@
-// The map of France, with the procession on it.
+// The map of France, with the news racing ahead of the procession.
 import extra/zoomable { Zoomable }
 import ../art/giraffe_figure { GiraffeFigure }
 import ../rules/towns { Town }
 import ../state
 import ./country { Country }
 import ./geometry
-import ./town_marker { TownMarker }
+import ./legend { Legend }
+import ./town_marker { Halo, TownMarker }
+import ./trails { Trail }
 
 pub view RoadMap() {
   <Zoomable label="Map of the coaching roads" most={4.0}>
     <svg class="map" viewBox="0 20 680 830" role="group" aria-label="Towns">
       <Country/>
+      <Legend/>
+      <News/>
       for town in Town.all { <TownMarker town={town}/> }
       <Procession/>
     </svg>
   </Zoomable>
+}
+
+view News() {
+  live whole_hour = state.hour.floor().to_int() else panic("the clock isn't a number")
+
+  for town in Town.all { <Halo town={town} hour={@whole_hour}/> }
+  for i, rumor in state.journey.rumors key i { <Trail rumor={rumor} hour={state.hour}/> }
 }
 
 view Procession() {

@@ -52,3 +52,16 @@ pub fn likely_arrival(journey: Journey, town: Town) -> Int {
 
   day
 }
+
+// The nearest city to the north that news still has time to get to before she does.
+pub fn next_city(journey: Journey) -> Town {
+  last_town = match journey.giraffe.place {
+    :in_town(town) | :on_road(town, _, _) => town
+  }
+
+  ahead = Town.all.filter(town => {
+    town.is_city and town.y < last_town.y and roads.distance(last_town, town) > 1
+  })
+
+  ahead.min_by(town => (stages_to(journey, town), town.y)) else :paris
+}

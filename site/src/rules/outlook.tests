@@ -1,5 +1,6 @@
 import ./game { Game }
 
+expect next_city(Journey(1)) == :avignon
 expect likely_arrival(Journey(1), :marseille) == 0
 
 // That's six stages, showings at Aix and Avignon, and two rests.

@@ -1,0 +1,91 @@
+// One town's prospects: who lives there, and how excited the news already sent will make them.
+import ../plans
+import ../rules/almanac
+import ../rules/crowd { Temper }
+import ../rules/outlook
+import ../rules/rumor { Rumor, hours_per_day }
+import ../rules/talk
+import ../rules/towns { Town }
+import ../state
+import ../words
+
+table describe(temper: Temper) -> Str {
+  :sober       => "they take things as they come."
+  :curious     => "some will come unasked."
+  :credulous   => "they’re slow to anger."
+  :quarrelsome => "they’re quick to anger."
+}
+
+pub view TownCard() {
+  town = plans.town
+  temper = state.journey.almanac.temper(town)
+  paid = state.journey.box_office.paid(town)
+
+  <aside id="prospects" aria-label="Prospects">
+    <h2>{town.label}</h2>
+    <p>
+      if paid > 0 {
+        "{paid.with_commas()} of {town.residents.with_commas()} residents have paid. "
+      } else {
+        "{town.residents.with_commas()} residents, who’d pay under {town.top_price} sous. "
+      }
+      "Hay is {words.francs(town.hay_price)}."
+    </p>
+    <p><b>"{temper.label}: "</b>{describe(temper)}</p>
+    <ExcitementChart town={town}/>
+  </aside>
+}
+
+const chart_days = 18
+const day_width = 14
+const baseline = 80
+
+fn bar_height(excitement: Int) -> Int { excitement * 60 / 100 }
+
+view ExcitementChart(town: Town) {
+  today = state.journey.day
+  arrival = outlook.likely_arrival(state.journey, town)
+
+  <svg
+    viewBox="0 0 {chart_days * day_width} 96"
+    role="img"
+    aria-label="Excitement in {town.label}, day by day"
+  >
+    <path class="grid" d="M0 20h252M0 50h252M0 80h252"/>
+    <g class="sent"><Bars rumors={state.journey.rumors} town={town}/></g>
+    if arrival < today + chart_days { <ArrivalMark day={arrival}/> }
+    <text x="0" y="93">"Today"</text>
+    <text x="126" y="93" text-anchor="middle">"excitement, day by day"</text>
+    <text x="252" y="93" text-anchor="end">{almanac.date(today + chart_days - 1)}</text>
+  </svg>
+}
+
+view Bars(rumors: [Rumor], town: Town) {
+  for ahead in 0..chart_days {
+    heard = talk.in_town(rumors, town, (state.journey.day + ahead) * hours_per_day)
+    height = bar_height(heard.excitement)
+    <rect
+      class="tone-{heard.expects.name}"
+      x={ahead * day_width + 1}
+      y={baseline - height}
+      width={day_width - 2}
+      height={height}
+    />
+  }
+}
+
+view ArrivalMark(day: Int) {
+  ahead = day - state.journey.day
+  x = ahead * day_width + day_width / 2
+  is_on_left = ahead < chart_days / 2
+
+  <path class="arrival" d="M{x} 4V{baseline}"/>
+  <text
+    class="arrival"
+    x={if is_on_left { x + 4 } else { x - 4 }}
+    y="14"
+    text-anchor={if is_on_left { "start" } else { "end" }}
+  >
+    if ahead == 0 { "She’s here" } else { "She’d come about {almanac.date(day)}" }
+  </text>
+}
