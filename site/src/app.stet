@@ -2,13 +2,12 @@ import ./desk/desk { Desk }
 import ./desk/status { Status }
 import ./map/road_map { RoadMap }
 import ./map/town_card { TownCard }
-import ./state
 
 view Page() {
   <main class="game light">
     <div class="atlas"><RoadMap/><div class="inset"><TownCard/></div></div>
     <div class="desk">
-      <h1>"Word of the Giraffe"</h1><Status/><Desk town={state.journey.town()}/>
+      <h1>"Word of the Giraffe"</h1><Status/><Desk/>
     </div>
   </main>
 }

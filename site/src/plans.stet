@@ -1,5 +1,7 @@
 // What the player is looking at and thinking of doing. None of this is saved.
 import ./rules/outlook
+import ./rules/publicity { Commission, Medium }
+import ./rules/rumor { Courier, Rumor, Tale }
 import ./rules/towns { Town }
 import ./state
 
@@ -12,8 +14,49 @@ pub fn look_at(other: Town) { @chosen_town = other }
 
 live here = state.journey.town()
 
-task look_ahead_on_arrival {
+task start_afresh_in_each_place {
   restart on @here
 
+  @tab = if @here is none { :travel } else { :exhibit }
   if @here == @chosen_town { @chosen_town = none }
+}
+
+pub table Tab | label: Str {
+  exhibit     | "Show her"
+  spread      | "Spread the word"
+  travel      | "Travel"
+}
+
+pub var tab = Tab.exhibit
+
+pub fn turn_to(other: Tab) { @tab = other }
+
+pub table Carrier | label: Str  | courier: Courier | order: Str {
+  peddler         | "Peddler"   | :peddler         | "Send the peddler"
+  handbills       | "Handbills" | :handbills       | "Print the handbills"
+  gazette         | "Gazette"   | :gazette         | "Run it in the gazette"
+}
+
+pub var carrier = Carrier.peddler
+pub var tale = Tale.plain
+
+pub fn choose_carrier(other: Carrier) { @carrier = other }
+
+pub fn choose_tale(other: Tale) { @tale = other }
+
+pub live commission = Commission { medium: medium(@carrier, @town), tale: @tale }
+
+fn medium(by: Carrier, bound_for: Town) -> Medium {
+  match by {
+    :peddler => :peddler(bound_for)
+    :handbills => :handbills
+    :gazette => :gazette
+  }
+}
+
+// The rumor that's being composed, which the map and the chart show in outline.
+pub live draft: Rumor? = if @tab == :spread and @here is some(from) {
+  @commission.rumor(from, state.journey.hour())
+} else {
+  none
 }

@@ -1,45 +1,38 @@
 // The player's choices, with a tab for each kind.
 import widgets/tabs
+import ../plans { Tab }
 import ../rules/towns { Town }
+import ../state
 import ./exhibit { Exhibit }
+import ./spread { Spread }
 import ./travel { Travel }
 
-table Tab | label: Str {
-  exhibit | "Show her"
-  travel  | "Travel"
-}
-
-fn Tab.is_open(self, town: Town?) -> Bool {
-  match self {
+fn is_open(tab: Tab, town: Town?) -> Bool {
+  match tab {
     :exhibit => town is not none
+    :spread => town is not none and town != :paris
     :travel => town != :paris
   }
 }
 
-// `town` is none on the road.
-pub view Desk(town: Town?) {
-  var tab = Tab.exhibit
-
-  task start_afresh_in_each_place {
-    restart on town
-
-    @tab = if town is none { :travel } else { :exhibit }
-  }
+pub view Desk() {
+  town = state.journey.town()
 
   <div class="paper">
     <tabs.Tabs
       id="desk"
       aria-label="What to do"
       items={Tab.all}
-      selected={@tab}
-      disabled={Tab.all.filter(item => not item.is_open(town)).map(closed => Int(closed))}
-      on.select={@tab = value}
+      selected={plans.tab}
+      disabled={Tab.all.filter(item => not is_open(item, town)).map(closed => Int(closed))}
+      on.select={plans.turn_to(value)}
     >
       view label(item) { {item.label} }
     </tabs.Tabs>
     <tabs.Panel id="desk" class="panel">
-      match @tab {
+      match plans.tab {
         :exhibit => if town is some(here) { <Exhibit key={here} town={here}/> }
+        :spread => if plans.draft is some(draft) { <Spread draft={draft}/> }
         :travel => <Travel/>
       }
     </tabs.Panel>

@@ -1,13 +1,14 @@
 // The map of France, with the news racing ahead of the procession.
 import extra/zoomable { Zoomable }
 import ../art/giraffe_figure { GiraffeFigure }
+import ../plans
 import ../rules/towns { Town }
 import ../state
 import ./country { Country }
 import ./geometry
 import ./legend { Legend }
 import ./town_marker { Halo, TownMarker }
-import ./trails { Trail }
+import ./trails { DraftTrail, Trail }
 
 pub view RoadMap() {
   <Zoomable label="Map of the coaching roads" most={4.0}>
@@ -25,6 +26,7 @@ view News() {
   live whole_hour = state.hour.floor().to_int() else panic("the clock isn't a number")
 
   for town in Town.all { <Halo town={town} hour={@whole_hour}/> }
+  if plans.draft is some(draft) { <DraftTrail rumor={draft}/> }
   for i, rumor in state.journey.rumors key i { <Trail rumor={rumor} hour={state.hour}/> }
 }
 

@@ -3,6 +3,7 @@ h2 { margin: 0; font-size: 21px; line-height: 1.1; }
 svg { width: 100%; max-width: 360px; margin-top: 2px; overflow: visible; }
 
 rect { fill: var(--tone); }
+.drafted rect { fill-opacity: 0.25; stroke: var(--tone); stroke-width: 0.7; }
 .grid { stroke: var(--rule); stroke-width: 0.7; }
 text { fill: var(--faded-ink); font-size: 12px; }
 path.arrival { stroke: var(--ink); stroke-width: 1.4; }

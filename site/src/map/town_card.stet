@@ -52,6 +52,9 @@ view ExcitementChart(town: Town) {
     aria-label="Excitement in {town.label}, day by day"
   >
     <path class="grid" d="M0 20h252M0 50h252M0 80h252"/>
+    if plans.draft is some(draft) {
+      <g class="drafted"><Bars rumors={state.journey.rumors + [draft]} town={town}/></g>
+    }
     <g class="sent"><Bars rumors={state.journey.rumors} town={town}/></g>
     if arrival < today + chart_days { <ArrivalMark day={arrival}/> }
     <text x="0" y="93">"Today"</text>

@@ -20,6 +20,13 @@ pub view Trail(rumor: Rumor, hour: F64) {
   </g>
 }
 
+// The roads that a rumor would take, if it were sent.
+pub view DraftTrail(rumor: Rumor) {
+  <g class="draft tone-{tone(rumor)}">
+    for leg in rumor.legs key leg.to { <path d={geometry.road_path(leg.from, leg.to)}/> }
+  </g>
+}
+
 view LegOfTrail(leg: Leg, courier: Courier, hour: F64) {
   part = min(1.0, (hour - F64(leg.departs)) / F64(leg.arrives - leg.departs))
   faded = max(0.0, hour - F64(leg.arrives)) / fading_hours

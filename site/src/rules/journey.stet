@@ -28,7 +28,9 @@ pub table Refusal | reason: Str {
   tired           | "She’s tired, and won’t take another step."
   no_road         | "No road leads there."
   out_of_town     | "There’s nothing out here but fields."
-  not_a_city      | "Only a city has one."
+  no_printer      | "Only a city has a printer."
+  no_orangery     | "Only a city has one."
+  already_sent    | "That’s on its way."
   cart_full       | "The cart won’t hold that much."
   coat_is_new     | "Her coat is as good as new."
   too_poor        | "You can’t afford it."
@@ -95,10 +97,6 @@ pub fn Journey.cost(self, move: Move) -> Int {
   }
 }
 
-fn Move.needs_city(self) -> Bool {
-  self == :rest(:orangery) or (self is :hire(commission) and commission.medium.needs_printer())
-}
-
 // Why a move can't be made, or none if it can.
 pub fn Journey.refusal(self, move: Move) -> Refusal? {
   if @ending is not none { return :ended }
@@ -110,7 +108,12 @@ pub fn Journey.refusal(self, move: Move) -> Refusal? {
 
   if move == :rest(:field) { return none }
   town = @town() else return :out_of_town
-  if move.needs_city() and not town.is_city { return :not_a_city }
+  if move is :hire(commission) {
+    if commission.medium.needs_printer() and not town.is_city { return :no_printer }
+    if @rumors.has(commission.rumor(town, @hour())) { return :already_sent }
+  }
+
+  if move == :rest(:orangery) and not town.is_city { return :no_orangery }
   if move is :buy_hay(bales) and @giraffe.hay + bales > cart_bales { return :cart_full }
   if move == :buy_coat and @giraffe.coat == coat_days { return :coat_is_new }
   if @cost(move) > @purse { :too_poor } else { none }

@@ -30,8 +30,9 @@ test "hay, coats, rumors and lodging are paid for from the purse" {
 test "each move that can't be made has its reason" {
   expect after([:walk(:paris)]) fails Refusal.no_road
   expect after([:walk(:arles), :show(8)]) fails Refusal.out_of_town
-  expect after([:show(8), :walk(:aix), handbills]) fails Refusal.not_a_city
-  expect after([:show(8), :walk(:aix), :rest(:orangery)]) fails Refusal.not_a_city
+  expect after([:show(8), :walk(:aix), handbills]) fails Refusal.no_printer
+  expect after([:show(8), handbills, handbills]) fails Refusal.already_sent
+  expect after([:show(8), :walk(:aix), :rest(:orangery)]) fails Refusal.no_orangery
   expect after([:show(8), :buy_hay(9)]) fails Refusal.cart_full
   expect after([:show(8), :buy_coat, :buy_coat]) fails Refusal.coat_is_new
 }

@@ -1,0 +1,127 @@
+// Composing a rumor, and paying someone to carry it.
+import ../art/poster { Poster }
+import ../plans { Carrier }
+import ../rules/almanac
+import ../rules/outlook
+import ../rules/publicity { handbill_reach }
+import ../rules/rumor { Rumor, Tale, hours_per_day }
+import ../rules/talk
+import ../rules/towns { Town }
+import ../state
+import ./move_button { MoveButton }
+
+pub view Spread(draft: Rumor) {
+  live is_sent = state.journey.rumors.has(draft)
+
+  <div class="press">
+    <Poster tale={plans.tale}/>
+    <div class="order">
+      <Tales/>
+      <Carriers/>
+      <label class="destination">
+        <span>
+          if plans.carrier == :peddler { "Bound for" } else { "Look at" }
+        </span>
+        <select aria-label="Town" value={plans.town} on.change={plans.look_at(value)}>
+          for town in Town.all.sorted_by(other => other.label) {
+            <option value={town.name}>{town.label}</option>
+          }
+        </select>
+      </label>
+    </div>
+  </div>
+  <p id="effect">
+    {timing(draft, plans.town)}
+    if not @is_sent {
+      {gain(draft, plans.town)}
+      <strong>{harm_in_paris(draft)}</strong>
+    }
+  </p>
+  <MoveButton
+    move={:hire(plans.commission)}
+    label={plans.carrier.order}
+    hint={reach(plans.carrier)}
+    is_primary={true}
+  />
+}
+
+table tale_hint(tale: Tale) -> Str {
+  :plain     => "Angers nobody"
+  :tall      => "Risks grumbles"
+  :monstrous => "Risks a riot"
+}
+
+view Tales() {
+  <fieldset aria-label="What to say">
+    for tale in Tale.all {
+      <Choice
+        group="tale"
+        label={tale.label}
+        hint={tale_hint(tale)}
+        is_chosen={plans.tale == tale}
+        on.choose={plans.choose_tale(tale)}
+      />
+    }
+  </fieldset>
+}
+
+view Carriers() {
+  <fieldset aria-label="Who carries it">
+    for carrier in Carrier.all {
+      peak = carrier.courier.loudness * plans.tale.pull / 100
+      <Choice
+        group="carrier"
+        label={carrier.label}
+        hint="Excites up to {peak}%"
+        is_chosen={plans.carrier == carrier}
+        on.choose={plans.choose_carrier(carrier)}
+      />
+    }
+  </fieldset>
+}
+
+view Choice(group: Literal, label: Str, hint: Str, is_chosen: Bool, on.choose) {
+  <label class="choice">
+    <input
+      type="radio"
+      name={group}
+      aria-label={label}
+      aria-description={hint}
+      checked={is_chosen}
+      on.change={on.choose()}
+    />
+    <b>{label}</b>
+    <small>{hint}</small>
+  </label>
+}
+
+fn reach(carrier: Carrier) -> Text {
+  speed = "at {hours_per_day / carrier.courier.pace} stages a day"
+  match carrier {
+    :peddler => "He tells each town on his way, {speed} to her one."
+    :handbills => "They go {handbill_reach} stages down every road, {speed}."
+    :gazette => "The mail takes it all over France, {speed}."
+  }
+}
+
+fn timing(rumor: Rumor, town: Town) -> Text {
+  heard = (rumor.arrival(town) else return "This won’t reach {town.label}.") / hours_per_day
+  peak = heard + talk.days_building
+  "{town.label} hears on {almanac.date(heard)}, and is keenest about {almanac.date(peak)}."
+}
+
+fn gain(rumor: Rumor, town: Town) -> Text {
+  if rumor.arrival(town) is none { return "" }
+  arrival = outlook.likely_arrival(state.journey, town)
+  sent = state.journey.rumors
+  before = talk.in_town(sent, town, arrival * hours_per_day).excitement
+  after = talk.in_town(sent + [rumor], town, arrival * hours_per_day).excitement
+  change = if after == before { "either way" } else { "up from {before}%" }
+  " On {almanac.date(arrival)} she’d find it {after}% excited, {change}."
+}
+
+fn harm_in_paris(rumor: Rumor) -> Text {
+  spoiled = talk.spoiled_by(rumor, outlook.likely_arrival(state.journey, :paris) * hours_per_day)
+  if spoiled == 0 { return "" }
+  " Paris will lose about {min(spoiled, state.journey.astonishment())} points of astonishment."
+}

@@ -1,0 +1,47 @@
+import test_tabs { css }
+import ../helpers { figures, hint, open_after }
+
+with test_tabs
+
+test "a peddler's cost and effect are shown before he's sent" {
+  tab = open_after([:show(8)])
+  tab.click("Spread the word")
+  tab.click("A tall tale")
+  tab.type("Town", "Gap")
+  expect tab.count(css(".draft path")) == 2
+  expect tab.attribute(css(".drafted rect:nth-of-type(7)"), "height") == "19"
+  expect tab.texts(css("#effect")) == [
+    "Gap hears on 23 May, and is keenest about 27 May. On 27 May she’d find it 32% excited, up from 0%.",
+  ]
+  expect tab.is_visible("Excites up to 32%") and tab.texts(css(".cost")) == ["100 fr"]
+  tab.click("Send the peddler")
+  expect figures(tab)[1] == "600 fr"
+}
+
+test "a double click sends one rumor" {
+  tab = open_after([:show(8)])
+  tab.click("Spread the word")
+  tab.double_click("Send the peddler")
+  expect figures(tab)[1] == "625 fr"
+  expect hint(tab, "Send the peddler") == "That’s on its way."
+}
+
+test "the page warns of a rumor that will reach Paris" {
+  tab = open_after([:show(8)])
+  tab.click("Spread the word")
+  tab.click("Handbills")
+  tab.click("Look at Lyon")
+  expect tab.texts(css("#effect")) == ["This won’t reach Lyon."]
+
+  // The mail takes 3 days to her 36. That costs 2 points at once, and 2 for each day between.
+  tab.click("Gazette")
+  expect tab.texts(css("#effect strong")) == ["Paris will lose about 68 points of astonishment."]
+}
+
+test "there's no printer in a small town" {
+  tab = open_after([:show(8), :walk(:aix)])
+  tab.click("Spread the word")
+  tab.click("Handbills")
+  expect tab.is_disabled("Print the handbills")
+  expect hint(tab, "Print the handbills") == "Only a city has a printer."
+}
