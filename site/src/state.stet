@@ -56,3 +56,7 @@ pub fn catch_up() {
   run_clock.stop()
   @clock = none
 }
+
+pub live can_take_back = @saved.value.can_take_back()
+
+pub fn take_back() { @saved.change(game => game.take_back()) }

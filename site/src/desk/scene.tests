@@ -1,0 +1,32 @@
+import test_tabs { css }
+import ../helpers { figures, open_after, spend_time }
+
+with test_tabs
+
+const caption = css("figcaption p")
+
+test "the picture has a figure for each forty people, and each bale of hay" {
+  tab = open_after([:show(12)])
+  expect tab.texts(caption) == ["875 paid 12 sous in Marseille, and were delighted."]
+  expect tab.count(css(".cheering .onlooker")) == 22 and tab.count(css(".bale")) == 2
+}
+
+test "she lies down when she's tired" {
+  tab = open_after([:walk(:aix)])
+  expect tab.texts(caption) == ["She has reached Aix."] and tab.count(css("figure .lying")) == 0
+  tab.click("Travel")
+  tab.click("To Gap")
+  expect tab.count(css("figure .walking")) == 1
+  tab.click("Skip ahead")
+  expect tab.texts(caption) == ["Walked toward Gap. She’s tired, and has folded her legs."]
+  expect tab.count(css("figure .lying")) == 1
+}
+
+test "a purchase can be taken back, until the day is over" {
+  tab = open_after([:show(8), :buy_coat, :buy_hay(2)])
+  tab.click("Take it back")
+  expect figures(tab) == ["21 May", "560 fr", "2 bales", "1", "100%"]
+  tab.click("Travel")
+  spend_time(tab, "Open field")
+  expect not tab.is_visible("Take it back")
+}
