@@ -17,19 +17,43 @@ live here = state.journey.town()
 task start_afresh_in_each_place {
   restart on @here
 
-  @tab = if @here is none { :travel } else { :exhibit }
+  if state.verdict_shown is none { @chosen_tab = none }
   if @here == @chosen_town { @chosen_town = none }
+}
+
+task start_afresh_in_each_game {
+  restart on state.seed
+
+  (@chosen_town, @chosen_tab, @carrier, @tale) = (none, none, :peddler, :plain)
 }
 
 pub table Tab | label: Str {
   exhibit     | "Show her"
   spread      | "Spread the word"
   travel      | "Travel"
+  verdict     | "The verdict"
 }
 
-pub var tab = Tab.exhibit
+fn Tab.is_open(self, place: Town?, is_over: Bool) -> Bool {
+  match self {
+    :exhibit => not is_over and place is not none
+    :spread => not is_over and place is not none and place != :paris
+    :travel => not is_over and place != :paris
+    :verdict => is_over
+  }
+}
 
-pub fn turn_to(other: Tab) { @tab = other }
+pub live open_tabs = Tab.all.filter(other => other.is_open(@here, state.verdict_shown is not none))
+
+var chosen_tab: Tab? = none
+
+pub live tab = if @chosen_tab is some(chosen) and @open_tabs.has(chosen) {
+  chosen
+} else {
+  @open_tabs[0]
+}
+
+pub fn turn_to(other: Tab) { @chosen_tab = other }
 
 pub table Carrier | label: Str  | courier: Courier | order: Str {
   peddler         | "Peddler"   | :peddler         | "Send the peddler"

@@ -3,8 +3,10 @@ import storage
 import ./rules/game { Game }
 import ./rules/journey { Move }
 import ./rules/rumor { hours_per_day }
+import ./rules/verdict { judge }
 
 const milliseconds_per_day = 800.0
+const replay_speed = 2.0
 
 // Everyone's first journey is the same one.
 const first_seed = 1827
@@ -15,6 +17,7 @@ live latest = @saved.value.latest()
 // A move is saved at once, and then this runs through the days that it took. It's none when the
 // page has caught up.
 var clock: F64? = none
+var is_replaying = false
 
 pub live is_time_passing = @clock is not none
 live time = @clock else F64(@latest.day)
@@ -33,11 +36,15 @@ pub fn play(move: Move) {
   if @is_time_passing { return }
   today = @day
   @saved.change(game => game.play(move))
+  if @final_verdict is some(verdict) { record_score(verdict.score) }
   if @latest.day > today { run_clock(today) }
 }
 
-action run_clock(from_day: Int) {
+action run_clock(from_day: Int, is_replay: Bool = false) {
   restart if running
+
+  @is_replaying = is_replay
+  speed = if is_replay { replay_speed } else { 1.0 }
 
   var days = F64(from_day)
   @clock = days
@@ -45,7 +52,7 @@ action run_clock(from_day: Int) {
   while days < F64(@latest.day) {
     @clock = days
     now = await Window.next_frame()
-    days += (now - last_frame) / milliseconds_per_day
+    days += speed * (now - last_frame) / milliseconds_per_day
     last_frame = now
   }
 
@@ -60,3 +67,22 @@ pub fn catch_up() {
 pub live can_take_back = @saved.value.can_take_back()
 
 pub fn take_back() { @saved.change(game => game.take_back()) }
+
+live final_verdict = @latest.ending.map(ending => judge(ending, @latest.purse))
+
+// The verdict is held back until the last day has been watched.
+pub live verdict_shown = if @is_time_passing and not @is_replaying { none } else { @final_verdict }
+
+live record = storage.slot("best score", 0)
+pub live best_score = @record.value
+
+fn record_score(score: Int) { @record.change(best => best = max(best, score)) }
+
+pub fn replay() { run_clock(0, is_replay: true) }
+
+pub fn start_again() {
+  catch_up()
+  @saved.set(Game { seed: Random.below(1_000_000_000) })
+}
+
+pub live seed = @saved.value.seed

@@ -1,39 +1,40 @@
 // The player's choices, with a tab for each kind.
 import widgets/tabs
 import ../plans { Tab }
-import ../rules/towns { Town }
 import ../state
 import ./exhibit { Exhibit }
+import ./finale { Finale }
 import ./spread { Spread }
 import ./travel { Travel }
 
-fn is_open(tab: Tab, town: Town?) -> Bool {
-  match tab {
-    :exhibit => town is not none
-    :spread => town is not none and town != :paris
-    :travel => town != :paris
-  }
-}
-
 pub view Desk() {
-  town = state.journey.town()
+  live offered = if state.verdict_shown is none {
+    Tab.all.filter(tab => tab != :verdict)
+  } else {
+    plans.open_tabs
+  }
+
+  live closed = @offered.filter(tab => not plans.open_tabs.has(tab))
 
   <div class="paper">
     <tabs.Tabs
       id="desk"
       aria-label="What to do"
-      items={Tab.all}
+      items={@offered}
       selected={plans.tab}
-      disabled={Tab.all.filter(item => not is_open(item, town)).map(closed => Int(closed))}
+      disabled={@closed.map(tab => Int(tab))}
       on.select={plans.turn_to(value)}
     >
-      view label(item) { {item.label} }
+      view label(tab) { {tab.label} }
     </tabs.Tabs>
     <tabs.Panel id="desk" class="panel">
       match plans.tab {
-        :exhibit => if town is some(here) { <Exhibit key={here} town={here}/> }
+        :exhibit => if state.journey.town() is some(town) {
+          <Exhibit key={(state.seed, town)} town={town}/>
+        }
         :spread => if plans.draft is some(draft) { <Spread draft={draft}/> }
         :travel => <Travel/>
+        :verdict => if state.verdict_shown is some(verdict) { <Finale result={verdict}/> }
       }
     </tabs.Panel>
   </div>

@@ -1,6 +1,7 @@
 // The figures that a player keeps an eye on.
 import ../rules/almanac { last_day }
 import ../rules/giraffe { most_fatigue, tired_at }
+import ../rules/verdict { astonished_at }
 import ../state
 import ../words
 
@@ -23,7 +24,7 @@ pub view Status() {
     </Figure>
     <Figure id="astonishment" name="Paris’s astonishment">
       "{journey.astonishment()}%"
-      <Gauge level={journey.astonishment()} mark={75} most={100}/>
+      <Gauge level={journey.astonishment()} mark={astonished_at} most={100}/>
     </Figure>
   </dl>
 }
