@@ -32,6 +32,7 @@ pub table Tab | label: Str {
   spread      | "Spread the word"
   travel      | "Travel"
   verdict     | "The verdict"
+  accounts    | "Accounts"
 }
 
 fn Tab.is_open(self, place: Town?, is_over: Bool) -> Bool {
@@ -40,6 +41,7 @@ fn Tab.is_open(self, place: Town?, is_over: Bool) -> Bool {
     :spread => not is_over and place is not none and place != :paris
     :travel => not is_over and place != :paris
     :verdict => is_over
+    :accounts => true
   }
 }
 

@@ -2,6 +2,7 @@
 import widgets/tabs
 import ../plans { Tab }
 import ../state
+import ./accounts { Accounts }
 import ./exhibit { Exhibit }
 import ./finale { Finale }
 import ./spread { Spread }
@@ -22,7 +23,7 @@ pub view Desk() {
       aria-label="What to do"
       items={@offered}
       selected={plans.tab}
-      disabled={@closed.map(tab => Int(tab))}
+      disabled={@closed.filter_map(tab => @offered.find(tab).map(index => Int(index)))}
       on.select={plans.turn_to(value)}
     >
       view label(tab) { {tab.label} }
@@ -34,6 +35,7 @@ pub view Desk() {
         }
         :spread => if plans.draft is some(draft) { <Spread draft={draft}/> }
         :travel => <Travel/>
+        :accounts => <Accounts/>
         :verdict => if state.verdict_shown is some(verdict) { <Finale result={verdict}/> }
       }
     </tabs.Panel>
