@@ -1,4 +1,5 @@
 import ./desk/desk { Desk }
+import ./desk/masthead { Masthead }
 import ./desk/scene { Scene }
 import ./desk/status { Status }
 import ./map/road_map { RoadMap }
@@ -6,9 +7,11 @@ import ./map/town_card { TownCard }
 
 view Page() {
   <main class="game light">
-    <div class="atlas"><RoadMap/><div class="inset"><TownCard/></div></div>
-    <div class="desk">
-      <h1>"Word of the Giraffe"</h1><Status/><Scene/><Desk/>
+    <div class="overview"><Masthead/><Status/><Scene/></div>
+    <Desk/>
+    <div class="atlas">
+      <div class="frame"><RoadMap/></div>
+      <div class="inset"><TownCard/></div>
     </div>
   </main>
 }

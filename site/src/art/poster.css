@@ -9,7 +9,7 @@ figure {
   text-align: center;
 }
 
-strong { color: var(--tone); font: 700 17px var(--font-heading); text-transform: uppercase; }
+strong { color: var(--tone); font: 700 clamp(12px, 3.2vw, 17px) var(--font-heading); text-transform: uppercase; }
 figcaption { min-height: 2.3em; margin: 0; color: var(--ink); font-size: 14px; font-style: italic; line-height: 1.15; }
 svg { width: 100%; fill: var(--tone); }
 .ground { fill: none; stroke: var(--tone); stroke-width: 1.5; }

@@ -15,3 +15,7 @@ dd { font-size: 19px; font-weight: 700; text-align: end; }
 .mood-doubtful { color: #8a6a12; }
 .mood-angry { color: #b9500f; }
 .mood-rioting { color: #941616; }
+
+@media (width < 600px) {
+  .booth { grid-template-columns: minmax(0, 1fr); gap: 4px; }
+}

@@ -11,8 +11,6 @@
   white-space: normal;
 }
 
-.move:not(.primary) { border: 1px solid #a8916a; background: #fffdf6; color: var(--ink); }
-.move:not(.primary):enabled:hover { border-color: var(--royal); background: #f6ecd0; }
 .move:disabled { opacity: 0.6; }
 .cost { font-weight: 400; white-space: nowrap; }
 small { grid-column: 1 / -1; color: inherit; font-size: 14px; font-weight: 400; opacity: 0.85; }

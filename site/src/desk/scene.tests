@@ -7,7 +7,9 @@ const caption = css("figcaption p")
 
 test "the picture has a figure for each forty people, and each bale of hay" {
   tab = open_after([:show(12)])
-  expect tab.texts(caption) == ["875 paid 12 sous in Marseille, and were delighted."]
+  expect tab.texts(caption) == [
+    "875 paid 12 sous in Marseille, and were delighted. Now spread the word to the towns ahead, and buy hay before you travel.",
+  ]
   expect tab.count(css(".cheering .onlooker")) == 22 and tab.count(css(".bale")) == 2
 }
 

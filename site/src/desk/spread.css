@@ -28,3 +28,8 @@ select { flex: 1; border-color: #a8916a; background-color: #fffdf6; font-size: 1
 
 #effect { min-height: 2.7em; }
 strong { color: var(--anger); }
+
+@media (width < 600px) {
+  .press { grid-template-columns: minmax(0, 1fr); gap: 12px; }
+  .press :global(figure) { width: 140px; justify-self: center; }
+}

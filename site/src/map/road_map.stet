@@ -35,7 +35,7 @@ view Procession() {
   live point = geometry.giraffe_point(state.journey.giraffe.place, @heading, state.part_of_day)
 
   <g class="procession" transform="translate({@point.text()})">
-    <g transform="scale(-0.32 0.32)">
+    <g transform="scale(-0.3 0.3)">
       <GiraffeFigure is_walking={@heading is not none} is_lying={state.journey.giraffe.is_tired()}/>
     </g>
   </g>

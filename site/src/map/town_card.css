@@ -6,5 +6,6 @@ rect { fill: var(--tone); }
 .drafted rect { fill-opacity: 0.25; stroke: var(--tone); stroke-width: 0.7; }
 .grid { stroke: var(--rule); stroke-width: 0.7; }
 text { fill: var(--faded-ink); font-size: 12px; }
+.quiet { stroke: var(--paper); stroke-width: 9; stroke-linejoin: round; paint-order: stroke; }
 path.arrival { stroke: var(--ink); stroke-width: 1.4; }
 text.arrival { fill: var(--ink); font-style: italic; }

@@ -4,7 +4,7 @@ import ../rules/almanac
 import ../rules/crowd { Temper }
 import ../rules/outlook
 import ../rules/rumor { Rumor, hours_per_day }
-import ../rules/talk
+import ../rules/talk { Talk }
 import ../rules/towns { Town }
 import ../state
 import ../words
@@ -40,9 +40,18 @@ const chart_days = 18
 const day_width = 14
 const baseline = 80
 
+fn forecast(rumors: [Rumor], town: Town, today: Int) -> List<Talk> {
+  List.filled_by(chart_days, ahead => talk.in_town(rumors, town, (today + ahead) * hours_per_day))
+}
+
 fn bar_height(excitement: Int) -> Int { excitement * 60 / 100 }
 
 view ExcitementChart(town: Town) {
+  live sent = forecast(state.journey.rumors, town, state.journey.day)
+  live drafted =
+    plans.draft.map(draft => forecast(state.journey.rumors + [draft], town, state.journey.day))
+  live is_quiet = (@drafted else @sent).all(day => day.excitement == 0)
+
   today = state.journey.day
   arrival = outlook.likely_arrival(state.journey, town)
 
@@ -52,20 +61,20 @@ view ExcitementChart(town: Town) {
     aria-label="Excitement in {town.label}, day by day"
   >
     <path class="grid" d="M0 20h252M0 50h252M0 80h252"/>
-    if plans.draft is some(draft) {
-      <g class="drafted"><Bars rumors={state.journey.rumors + [draft]} town={town}/></g>
-    }
-    <g class="sent"><Bars rumors={state.journey.rumors} town={town}/></g>
+    if @drafted is some(days) { <g class="drafted"><Bars days={days}/></g> }
+    <g class="sent"><Bars days={@sent}/></g>
     if arrival < today + chart_days { <ArrivalMark day={arrival}/> }
+    if @is_quiet {
+      <text class="quiet" x="126" y="69" text-anchor="middle">"No excitement is on its way."</text>
+    }
     <text x="0" y="93">"Today"</text>
     <text x="126" y="93" text-anchor="middle">"excitement, day by day"</text>
     <text x="252" y="93" text-anchor="end">{almanac.date(today + chart_days - 1)}</text>
   </svg>
 }
 
-view Bars(rumors: [Rumor], town: Town) {
-  for ahead in 0..chart_days {
-    heard = talk.in_town(rumors, town, (state.journey.day + ahead) * hours_per_day)
+view Bars(days: [Talk]) {
+  for ahead, heard in days key ahead {
     height = bar_height(heard.excitement)
     <rect
       class="tone-{heard.expects.name}"

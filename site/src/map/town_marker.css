@@ -4,6 +4,10 @@
 text { fill: var(--ink); font-size: 15px; stroke: var(--land); stroke-width: 3.5; stroke-linejoin: round; paint-order: stroke; }
 text.city { font-weight: 700; }
 
+@media (width < 520px) {
+  text { font-size: 21px; }
+}
+
 .town { cursor: pointer; outline: none; }
 .ring { fill: transparent; stroke-width: 1.5; }
 .town:hover .ring { stroke: var(--faded-ink); }

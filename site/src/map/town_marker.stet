@@ -7,14 +7,12 @@ import ../state
 table Side | x: Int | y: Int | anchor: Literal {
   left     | -13    | 5      | "end"
   right    | 13     | 5      | "start"
-  above    | 0      | -16    | "middle"
   below    | -10    | 22     | "middle"
 }
 
 table name_side(town: Town) -> Side {
-  :paris               => :above
   :marseille or :arles => :below
-  :nimes or :clermont or :moulins or :bourges or :orleans or :saint_etienne => :left
+  :paris or :nimes or :clermont or :moulins or :bourges or :orleans or :saint_etienne => :left
   else                 => :right
 }
 
