@@ -6,10 +6,13 @@ import ./towns { Town }
 // Day 0 is 20 May 1827, and the king expects her in eight weeks, by 15 July.
 pub const last_day = 56
 
+// A forecast can look as much as two months past the deadline.
 pub table date(day: Int) -> Text {
-  0..=11  => "{day + 20} May"
-  12..=41 => "{day - 11} June"
-  else    => "{day - 41} July"
+  0..=11   => "{day + 20} May"
+  12..=41  => "{day - 11} June"
+  42..=72  => "{day - 41} July"
+  73..=103 => "{day - 72} August"
+  else     => "{day - 103} September"
 }
 
 // The first days are always fine, so that there's time to earn the price of a coat.

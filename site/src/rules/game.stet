@@ -10,7 +10,7 @@ pub Game is Json
 pub fn Game.on_day(self, day: Int) -> Journey {
   var journey = Journey(@seed)
   for move in @moves {
-    if journey.day == day and move.takes_a_day() { break }
+    if journey.day == day and move.takes_a_day() and journey.allows(move) { break }
     journey.play(move) catch _ { continue }
   }
 

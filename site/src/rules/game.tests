@@ -28,4 +28,5 @@ test "only today's purchases can be taken back" {
 test "a refused move isn't saved, and has no effect if someone writes it in" {
   expect after([:walk(:paris)]).moves.is_empty()
   expect Game { seed: 1, moves: [:walk(:paris), :buy_coat] }.latest() == Journey(1)
+  expect Game { seed: 1, moves: [:show(8), :walk(:paris), :buy_coat] }.on_day(1).purse == 560
 }
