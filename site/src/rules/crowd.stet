@@ -66,6 +66,7 @@ pub fn Showing.profit(self) -> Int { @takings - @refunds }
 pub fn Audience.showing(self, box_office: BoxOffice, price: Price) -> Showing {
   claim result.town == @town and result.price == price
   claim 0 <= result.crowd <= @town.residents - box_office.paid(@town)
+  claim result.crowd == max(0, @willing(price) - box_office.paid(@town))
   claim 0 <= result.profit() and result.profit() * 20 <= result.crowd * price
   claim if @talk.expects == :plain { result.mood == :delighted and result.refunds == 0 }
 

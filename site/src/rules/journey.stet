@@ -136,6 +136,9 @@ pub fn Journey.play(edit self, move: Move) {
     old @town() == @rumors[i].origin and @rumors[i].sent >= old @day * 24
   }
 
+  // No town forgets who has paid.
+  claim every town: Town { @box_office.paid(town) >= old @box_office.paid(town) }
+
   // Money only comes from residents who are paying for their first sight.
   claim if move is :show(price) and old @town() is some(town) {
     (@purse - old @purse) * 20 <= (@box_office.paid(town) - old @box_office.paid(town)) * price

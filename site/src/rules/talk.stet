@@ -22,7 +22,10 @@ pub proof fn builds_and_then_fades(earlier: Int, later: Int) {
   claim swell(0) == 0 and swell(4 * 24) == 100 and swell(12 * 24) == 0
 }
 
+// A rumor acts on a town only through this, and has no force there until it has arrived.
 fn force(rumor: Rumor, town: Town, hour: Int) -> Percent {
+  claim if result > 0 { rumor.arrival(town) is some(heard) and heard < hour }
+
   swell(rumor.age_in(town, hour) else return 0)
 }
 

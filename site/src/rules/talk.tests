@@ -31,6 +31,24 @@ test "a town expects the tallest tale, from when it hears it until it has forgot
   expect in_town(rumors, :valence, 14 * 24).expects == :plain
 }
 
+type Hour = Int where 0 <= it <= 400
+
+test "news on the road changes nothing, even in a town that's already talking" (
+  courier: Courier,
+  tale: Tale,
+  hour: Hour,
+) {
+  known = from_avignon(:peddler, :plain)
+  almost_there = from_avignon(courier, tale, sent: hour + 1 - 3 * courier.pace)
+  expect in_town([known, almost_there], :valence, hour) == in_town([known], :valence, hour)
+}
+
+test "a taller tale makes more excitement" {
+  peaks =
+    Tale.all.map(tale => Int(in_town([from_avignon(:handbills, tale)], :valence, 120).excitement))
+  expect peaks == [28, 44, 64]
+}
+
 test "Paris is less astonished for each day that it has known" {
   rumors = [Rumor(:peddler, :tall, :fontainebleau, 0, roads.route(:fontainebleau, :paris))]
   expect astonishment(rumors, 23) == 100
