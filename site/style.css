@@ -18,7 +18,7 @@
   --radius: 4px;
 }
 
-body, main.light { background: #eadfc2; color: var(--ink); }
+html, body, main.light { background: #eadfc2; color: var(--ink); }
 
 p { margin: 0; line-height: 1.35; }
 h3 { margin: 0; color: var(--faded-ink); font: 700 13px var(--font-sans); letter-spacing: 0.1em; text-transform: uppercase; }

@@ -25,9 +25,9 @@ pub view Accounts() {
   live earned = @lines.sum(line => max(0, line.francs))
   live spent = @lines.sum(line => max(0, -line.francs))
   live columns = [
-    data_table.column("day", "Date"),
+    data_table.column("day", "Date", width: 84),
     data_table.column("event", "What happened", sortable: false),
-    data_table.column("francs", "Francs", numeric: true),
+    data_table.column("francs", "Francs", width: 90, numeric: true),
   ]
   live table = data_table.table(@lines, line => "{line.number}", @columns, is_paged: false)
 

@@ -1,5 +1,5 @@
 .booth { display: grid; grid-template-columns: minmax(0, 2fr) minmax(160px, 1fr); gap: 20px; align-items: center; }
-svg { display: block; width: 100%; height: clamp(110px, 19dvh, 190px); }
+svg { display: block; width: 100%; height: clamp(100px, 100dvh - 650px, 300px); margin-top: 6px; }
 input { width: 100%; margin: 6px 0 0; }
 
 rect { fill: currentColor; opacity: 0.35; cursor: pointer; }
@@ -18,4 +18,5 @@ dd { font-size: 19px; font-weight: 700; text-align: end; }
 
 @media (width < 600px) {
   .booth { grid-template-columns: minmax(0, 1fr); gap: 4px; }
+  svg { height: 100px; }
 }

@@ -15,6 +15,7 @@ pub view Exhibit(town: Town) {
   <p id="audience">{describe_audience(town)}</p>
   <div class="booth">
     <div>
+      <h3>"What you’d keep at each price"</h3>
       <TakingsChart town={town} price={edit @price}/>
       <input
         type="range"
@@ -39,7 +40,7 @@ pub view Exhibit(town: Town) {
     move={:show(@price)}
     label={if town == :paris { "Present her to Paris" } else { "Open the gates for a day" }}
     hint={consequence(@showing)}
-    is_primary={true}
+    is_primary={@showing.crowd > 0}
   />
 }
 
@@ -90,16 +91,12 @@ view TakingsChart(town: Town, edit price: Price) {
   live showings = List.filled_by(town.top_price, i => state.journey.showing(town, Price(i + 1)))
   live best = max(1, @showings.map(showing => showing.profit()).max() else 0)
 
-  <svg
-    viewBox="0 0 {town.top_price * 10} 102"
-    preserveAspectRatio="none"
-    role="img"
-    aria-label="What you’d keep at each price"
-  >
+  <svg viewBox="0 0 {town.top_price * 10} 102" preserveAspectRatio="none" aria-hidden="true">
     for showing in @showings key showing.price {
       height = 2 + 100 * showing.profit() / @best
       <rect
         class="mood-{showing.mood.name}"
+        role="presentation"
         class.chosen={showing.price == @price}
         x={showing.price * 10 - 9}
         y={102 - height}

@@ -49,7 +49,7 @@ view Reckoning(result: Verdict) {
     <div>
       <dt>"= Score"</dt>
       <dd>{result.score.with_commas()}</dd>
-      <dd>"Your best: {state.best_score.with_commas()}"</dd>
+      <dd>"Your best: {max(result.score, state.best_score).with_commas()}"</dd>
     </div>
   </dl>
 }
