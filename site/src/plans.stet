@@ -14,19 +14,6 @@ pub fn look_at(other: Town) { @chosen_town = other }
 
 live here = state.journey.town()
 
-task start_afresh_in_each_place {
-  restart on @here
-
-  if state.verdict_shown is none { @chosen_tab = none }
-  if @here == @chosen_town { @chosen_town = none }
-}
-
-task start_afresh_in_each_game {
-  restart on state.seed
-
-  (@chosen_town, @chosen_tab, @carrier, @tale) = (none, none, :peddler, :plain)
-}
-
 pub table Tab | label: Str {
   exhibit     | "Show her"
   spread      | "Spread the word"
@@ -85,4 +72,17 @@ pub live draft: Rumor? = if @tab == :spread and @here is some(from) {
   @commission.rumor(from, state.journey.hour())
 } else {
   none
+}
+
+task start_afresh_in_each_place {
+  restart on @here
+
+  if state.verdict_shown is none { @chosen_tab = none }
+  if @here == @chosen_town { @chosen_town = none }
+}
+
+task start_afresh_in_each_game {
+  restart on state.seed
+
+  (@chosen_town, @chosen_tab, @carrier, @tale) = (none, none, :peddler, :plain)
 }

@@ -13,6 +13,11 @@ const first_seed = 1827
 
 live saved = storage.slot("game", Game { seed: first_seed }, on.outside_change: catch_up())
 live latest = @saved.value.latest()
+pub live seed = @saved.value.seed
+pub live can_take_back = @saved.value.can_take_back()
+
+live record = storage.slot("best score", 0)
+pub live best_score = @record.value
 
 // A move is saved at once, and then this runs through the days that it took. It's none when the
 // page has caught up.
@@ -31,6 +36,11 @@ pub live part_of_day = @time - F64(@day)
 // What she's spending the day on, while time is passing.
 pub live activity =
   @latest.journal.first_where(entry => entry.day == @day and entry.move.takes_a_day())
+
+live final_verdict = @latest.ending.map(ending => judge(ending, @latest.purse))
+
+// The verdict is held back until the last day has been watched.
+pub live verdict_shown = if @is_time_passing and not @is_replaying { none } else { @final_verdict }
 
 pub fn play(move: Move) {
   if @is_time_passing { return }
@@ -64,17 +74,7 @@ pub fn catch_up() {
   @clock = none
 }
 
-pub live can_take_back = @saved.value.can_take_back()
-
 pub fn take_back() { @saved.change(game => game.take_back()) }
-
-live final_verdict = @latest.ending.map(ending => judge(ending, @latest.purse))
-
-// The verdict is held back until the last day has been watched.
-pub live verdict_shown = if @is_time_passing and not @is_replaying { none } else { @final_verdict }
-
-live record = storage.slot("best score", 0)
-pub live best_score = @record.value
 
 fn record_score(score: Int) { @record.change(best => best = max(best, score)) }
 
@@ -84,5 +84,3 @@ pub fn start_again() {
   catch_up()
   @saved.set(Game { seed: Random.below(1_000_000_000) })
 }
-
-pub live seed = @saved.value.seed
