@@ -37,6 +37,9 @@ test "a riot is forecast, with what it will cost" {
   // already have.
   expect tab.texts(css("#forecast dd")) == ["8 sous", "1,400", "Rioting", "336 fr"]
   expect hint(tab, open_gates).starts_with("They’ll take 224 fr back. Half of France")
+
+  // Up to 7 sous they'd only be angry, and from 13 nobody new would come.
+  expect tab.count(css("rect.mood-angry")) == 7 and tab.count(css("rect.mood-rioting")) == 5
 }
 
 test "each town starts at its own price, and there's no showing on the road" {

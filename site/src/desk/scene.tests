@@ -1,5 +1,6 @@
 import test_tabs { css }
 import ../helpers { figures, open_after, spend_time }
+import ../rules/journey { Move }
 
 with test_tabs
 
@@ -31,4 +32,12 @@ test "a purchase can be taken back, until the day is over" {
   tab.click("Travel")
   spend_time(tab, "Open field")
   expect not tab.is_visible("Take it back")
+}
+
+test "she wears a coat in the rain, once she has one" {
+  tab = open_after([Move.show(8)] + List.filled(11, Move.rest(:field)))
+  expect tab.count(css("figure .rain")) == 1 and tab.count(css(".coat")) == 0
+  tab.click("Travel")
+  tab.click("A raincoat")
+  expect tab.count(css(".coat")) == 1
 }

@@ -1,4 +1,4 @@
-import test_tabs { css }
+import test_tabs { css, wait }
 import ../helpers { open_after, spend_time }
 import ../rules/journey { Move }
 import ../rules/publicity { Commission }
@@ -50,4 +50,24 @@ test "a riot marks the towns that have heard of it" {
 
   // Those are Marseille, Aix, Toulon, Arles, Nîmes, Avignon and Gap.
   expect tab.count(css(".distrust")) == 7
+}
+
+test "a town's card counts who has paid, and marks the day that she'd come" {
+  tab = open_after([:show(8), :walk(:aix)])
+  tab.press_in("Look at Marseille", "enter")
+  expect tab.texts(css("#prospects p"))[0] == "1,750 of 7,000 residents have paid. Hay is 20 fr."
+
+  // That's the middle of tomorrow's bar.
+  expect tab.attribute(css("path.arrival"), "d") == "M21 4V80"
+}
+
+test "the procession moves along the road during a day" {
+  tab = open_after([])
+  tab.click("Travel")
+  tab.click("To Aix")
+  wait(400ms)
+
+  // That's half a day, on a road of one stage.
+  expected = geometry.along(:marseille, :aix, 0.5)
+  expect tab.attribute(css(".procession"), "transform") == "translate({expected.text()})"
 }

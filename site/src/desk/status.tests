@@ -1,0 +1,17 @@
+import test_tabs { css }
+import ../helpers { figures, open_after }
+import ../rules/journey { Move }
+import ../rules/publicity { Commission }
+
+with test_tabs
+
+test "the gauges follow her fatigue, and the news that has reached Paris" {
+  gazette = Move.hire(Commission { medium: :gazette, tale: :tall })
+  tab = open_after([:show(8), gazette, :walk(:aix), :walk(:gap)])
+
+  // The mail took three days, and has just come.
+  expect figures(tab) == ["24 May", "100 fr", "0 bales", "11", "90%"]
+  expect tab.is_visible("52 days left") and tab.texts(css(".alarming dt")) == ["Hay", "Tired"]
+  expect tab.attribute(css("#fatigue .level"), "style") == "width: 91%;"
+  expect tab.attribute(css("#astonishment .level"), "style") == "width: 90%;"
+}
