@@ -62,7 +62,8 @@ fn hired(commission: Commission) -> Text {
 
 pub fn latest_news(journey: Journey) -> Text {
   entry = journey.journal.last()
-    else return "The Pasha of Egypt’s gift to the king has landed, with no money for the walk to Paris. Marseille is at the gates, so begin by charging for a look."
+    else return "The Pasha of Egypt’s gift to the king has landed, with no money for the walk to Paris. "
+      + "Marseille is at the gates, so begin by charging for a look."
 
   if journey.journal.size == 1 and journey.purse > 0 {
     return "{event(entry)} Now spread the word to the towns ahead, and buy hay before you travel."

@@ -11,12 +11,29 @@ table headline(outcome: Outcome) -> Str {
   :too_late        => "The King Sends Dragoons"
 }
 
-table story(outcome: Outcome) -> Str {
-  :triumph         => "She ate rose petals from the king’s hand. Ladies are wearing their hair so high that they must sit on the floors of their carriages, and her manager has bought a château."
-  :rich_but_stale  => "Her manager is said to have made a fortune in the provinces. But Paris had heard all about her, and is now more interested in a whale."
-  :poor_but_famous => "The whole capital is astonished by her. Her manager, who might have made more of it on the way, was last seen asking for the coach fare home."
-  :forgotten       => "The animal of which we have heard so much is now at the Jardin du Roi. The venture is not thought to have paid. See page four for the price of turnips."
-  :too_late        => "His Majesty has waited eight weeks for his present, and will wait no longer. The giraffe has been collected, and so has the cash box."
+fn story(outcome: Outcome) -> Text {
+  match outcome {
+    :triumph => """
+      She ate rose petals from the king’s hand. Ladies are wearing their hair so high that they
+      must sit on the floors of their carriages, and her manager has bought a château.
+      """
+    :rich_but_stale => """
+      Her manager is said to have made a fortune in the provinces. But Paris had heard all about
+      her, and is now more interested in a whale.
+      """
+    :poor_but_famous => """
+      The whole capital is astonished by her. Her manager, who might have made more of it on the
+      way, was last seen asking for the coach fare home.
+      """
+    :forgotten => """
+      The animal of which we have heard so much is now at the Jardin du Roi. The venture is not
+      thought to have paid. See page four for the price of turnips.
+      """
+    :too_late => """
+      His Majesty has waited eight weeks for his present, and will wait no longer. The giraffe has
+      been collected, and so has the cash box.
+      """
+  }
 }
 
 pub view Finale(result: Verdict) {
