@@ -24,6 +24,7 @@
 
 .rain { stroke: #4e6785; stroke-dasharray: 9 31; opacity: 0.6; animation: fall 0.25s linear infinite; }
 
+/* Each drop falls to where the next one was. */
 @keyframes fall {
-  to { stroke-dashoffset: -40; }
+  to { translate: -7.8px 39.2px; }
 }

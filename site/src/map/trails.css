@@ -3,7 +3,7 @@ g { pointer-events: none; stroke-linecap: round; stroke-linejoin: round; }
 .trail { fill: none; stroke: var(--tone); stroke-width: 5.5; }
 .faint .trail { stroke-width: 2.5; }
 
-.draft path { fill: none; stroke: var(--tone); stroke-width: 4; stroke-dasharray: 2 8; animation: march 0.7s linear infinite; }
+.draft path { fill: none; stroke: var(--tone); stroke-width: 4; stroke-dasharray: 2 8; animation: march 0.7s linear 8; }
 
 @keyframes march {
   to { stroke-dashoffset: -10; }
