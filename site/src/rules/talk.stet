@@ -33,6 +33,18 @@ fn force(rumor: Rumor, town: Town, hour: Int) -> Percent {
 fn stir(rumors: [Rumor], courier: Courier, town: Town, hour: Int) -> Int {
   claim if has_heard_nothing(rumors, town, hour) { result == 0 }
 
+  courier.loudness * strongest_pull(rumors, courier, town, hour) / 10_000
+}
+
+fn strongest_pull(rumors: [Rumor], courier: Courier, town: Town, hour: Int) -> Int {
+  claim every rumor in rumors {
+    rumor.courier != courier or rumor.tale.pull * force(rumor, town, hour) <= result
+  }
+
+  claim result == 0 or any rumor in rumors {
+    rumor.courier == courier and rumor.tale.pull * force(rumor, town, hour) == result
+  }
+
   var strongest = 0
   for rumor in rumors {
     if rumor.courier == courier {
@@ -40,11 +52,20 @@ fn stir(rumors: [Rumor], courier: Courier, town: Town, hour: Int) -> Int {
     }
   }
 
-  courier.loudness * strongest / 10_000
+  strongest
+}
+
+spec fn has_reached(rumor: Rumor, town: Town, hour: Int) -> Bool {
+  rumor.arrival(town) is some(heard) and heard <= hour
 }
 
 spec fn has_heard_nothing(rumors: [Rumor], town: Town, hour: Int) -> Bool {
-  every rumor in rumors { rumor.arrival(town) is not some(heard) or hour < heard }
+  every rumor in rumors { not has_reached(rumor, town, hour) }
+}
+
+// The rumors whose couriers have got to a town by this hour.
+pub spec fn arrived(rumors: [Rumor], town: Town, hour: Int) -> [Rumor] {
+  rumors.filter(rumor => has_reached(rumor, town, hour))
 }
 
 // `excitement` is what's left once `distrust` has been taken off.
@@ -66,6 +87,13 @@ pub fn in_town(rumors: [Rumor], town: Town, hour: Int) -> Talk {
 
 // A town expects the tallest tale that it's still talking about.
 fn tallest_tale(rumors: [Rumor], town: Town, hour: Int) -> Tale {
+  claim every rumor in rumors {
+    force(rumor, town, hour) == 0 or rumor.tale.pull <= result.pull
+  }
+
+  claim result == :plain
+    or any rumor in rumors { force(rumor, town, hour) > 0 and rumor.tale == result }
+
   var tallest = Tale.plain
   for rumor in rumors {
     if force(rumor, town, hour) > 0 and rumor.tale.pull > tallest.pull { tallest = rumor.tale }
@@ -89,4 +117,31 @@ pub fn astonishment(rumors: [Rumor], hour: Int) -> Percent {
   claim if has_heard_nothing(rumors, :paris, hour) { result == 100 }
 
   max(0, 100 - rumors.sum(rumor => spoiled_by(rumor, hour)))
+}
+
+// Whatever a town has heard already, news that's still on the road might as well not have been
+// sent.
+pub proof fn only_arrived_news_is_talked_of(rumors: [Rumor], town: Town, hour: Int) {
+  claim in_town(rumors, town, hour) == in_town(arrived(rumors, town, hour), town, hour)
+
+  prove every courier: Courier {
+    stir(rumors, courier, town, hour) == stir(arrived(rumors, town, hour), courier, town, hour)
+  } by {
+    only_arrived_news_stirs(rumors, courier, town, hour)
+  }
+
+  only_arrived_news_is_believed(rumors, town, hour)
+}
+
+proof fn only_arrived_news_stirs(rumors: [Rumor], courier: Courier, town: Town, hour: Int) {
+  claim strongest_pull(rumors, courier, town, hour)
+    == strongest_pull(arrived(rumors, town, hour), courier, town, hour)
+}
+
+proof fn only_arrived_news_is_believed(rumors: [Rumor], town: Town, hour: Int) {
+  claim tallest_tale(rumors, town, hour) == tallest_tale(arrived(rumors, town, hour), town, hour)
+}
+
+pub proof fn only_arrived_news_spoils_the_surprise(rumors: [Rumor], hour: Int) {
+  claim astonishment(rumors, hour) == astonishment(arrived(rumors, :paris, hour), hour)
 }
