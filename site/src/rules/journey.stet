@@ -53,9 +53,17 @@ pub type Journey {
 }
   claim @purse >= 0
   claim @purse == @journal.sum(entry => entry.francs)
+  // She's late just when 15 July, which is day 56, finds her anywhere but Paris.
+  claim (@ending == :too_late) == (@day >= 56 and @giraffe.place != :in_town(:paris))
+  // Only her debut can run into the next day.
+  claim if @ending is some(:presented(_)) {
+    @giraffe.place == :in_town(:paris) and 0 <= @day <= 57
+  } else {
+    0 <= @day <= 56
+  }
 
 pub fn Journey.new(seed: Int) -> Journey {
-  claim result.purse == 0
+  claim result.purse == 0 and result.day == 0 and result.giraffe.place == :in_town(:marseille)
 
   Journey { almanac: Almanac(seed), rumors: [publicity.sailors_gossip()] }
 }
@@ -124,6 +132,19 @@ pub fn Journey.allows(self, move: Move) -> Bool { @refusal(move) is none }
 pub fn Journey.play(edit self, move: Move) {
   claim if fails { identical(self, old self) }
 
+  // Showing, walking and resting take one day each. A showing in Paris ends the journey, and
+  // nothing can be done after it has ended.
+  claim if succeeds {
+    @day == old @day + (if move is :show(_) | :walk(_) | :rest(_) { 1 } else { 0 })
+  }
+
+  claim if succeeds { (@ending is some(:presented(_))) == (old @town() == :paris) }
+  claim if move is :show(_) {
+    succeeds == (old @ending is none and old @town() is not none)
+  }
+
+  claim if old @ending is not none { fails }
+
   // A tired giraffe stays where she is, whatever the move, and a rested one never refuses a road.
   claim if old @giraffe.fatigue >= 8 { @giraffe.place == old @giraffe.place }
   claim if move is :walk(to) and old @ending is none and old @town() != :paris {
@@ -173,6 +194,7 @@ fn Journey.here(self) -> Town { @town() else panic("that move is refused on the 
 
 fn Journey.hold(edit self, showing: Showing) {
   proved require 0 <= showing.crowd <= showing.town.residents - @box_office.paid(showing.town)
+  proved require @town() == showing.town
 
   @box_office.admit(showing.town, showing.crowd)
   @giraffe.pose(showing.mood.strain)
@@ -184,6 +206,9 @@ fn Journey.hold(edit self, showing: Showing) {
 }
 
 fn Journey.end_day(edit self) {
+  proved require @day < last_day or (@day == last_day and @ending is some(:presented(_)))
+
+  is_in_paris = @town() == :paris
   @day += 1
-  if @day >= last_day and @town() != :paris { @ending = :too_late }
+  if @day >= last_day and not is_in_paris { @ending = :too_late }
 }

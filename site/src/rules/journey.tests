@@ -1,4 +1,5 @@
 import ./rumor { Courier }
+import ./roads
 
 fn after(moves: [Move]) -> Journey {
   var journey = Journey(1)
@@ -59,6 +60,34 @@ test "the king's patience ends on 15 July" {
   expect journey.ending == :too_late
   expect journey.play(:rest(:field)) fails Refusal.ended
 }
+
+// She has come by the shortest way, and has waited a stage short of Paris until that day.
+fn at_the_gates(day: Int) -> Journey {
+  var journey = Journey(1)
+  for hop in roads.route(:marseille, :paris) {
+    while journey.town() != hop.to
+        and journey.giraffe.place != :on_road(:fontainebleau, :paris, 1) {
+      hay = Move.buy_hay(Bales(cart_bales - journey.giraffe.hay))
+      if journey.purse == 0 { journey.play(:show(8)) }
+      if journey.allows(hay) and journey.giraffe.hay < 4 { journey.play(hay) }
+      journey.play(if journey.giraffe.is_tired() { :rest(:field) } else { :walk(hop.to) })
+    }
+  }
+
+  while journey.day < day { journey.play(:rest(:field)) }
+  journey
+}
+
+test "reaching Paris on 15 July itself is in time, and leaves her a day for her debut" {
+  var journey = at_the_gates(55)
+  journey.play(:walk(:paris))
+  expect almanac.date(journey.day) == "15 July" and journey.ending is none
+  expect journey.play(:rest(:field)) fails Refusal.in_paris
+  journey.play(:show(15))
+  expect journey.ending == :presented(100)
+}
+
+expect at_the_gates(56).ending == :too_late
 
 test "a move is made just when it's allowed" (seed: u8, moves: List<Move>) {
   var journey = Journey(seed)
