@@ -75,12 +75,33 @@ pub fn Journey.town(self) -> Town? { @giraffe.place.town() }
 
 pub fn Journey.is_raining(self) -> Bool { @almanac.is_raining(@day) }
 
+// Paris and a town at the first hour of today. talk.stet proves that these depend only on the news
+// that has arrived by then.
+spec fn Journey.astonishment_this_morning(self) -> Percent { talk.astonishment(@rumors, @day * 24) }
+
+spec fn Journey.audience_this_morning(self, town: Town) -> Audience {
+  Audience {
+    town,
+    temper: @almanac.temper(town),
+    talk: talk.in_town(@rumors, town, @day * 24),
+    is_raining: @almanac.is_raining(@day),
+  }
+}
+
 pub fn Journey.astonishment(self) -> Percent {
+  claim if @ending is some(:presented(at_debut)) {
+    result == at_debut
+  } else {
+    result == @astonishment_this_morning()
+  }
+
   if @ending is some(:presented(at_debut)) { at_debut } else { talk.astonishment(@rumors, @hour()) }
 }
 
 // What would come of showing her there today.
 pub fn Journey.showing(self, town: Town, price: Price) -> Showing {
+  claim result == @audience_this_morning(town).showing(@box_office, price)
+
   audience = Audience {
     town,
     temper: @almanac.temper(town),
@@ -155,6 +176,19 @@ pub fn Journey.play(edit self, move: Move) {
   claim every i in 0..old @rumors.size { @rumors.get(i) == old @rumors[i] }
   claim every i in old @rumors.size..@rumors.size {
     old @town() == @rumors[i].origin and @rumors[i].sent >= old @day * 24
+  }
+
+  // The crowd that pays is the one drawn by the news that has arrived by that morning, and so is
+  // the astonishment by which the journey is judged.
+  claim if succeeds and move is :show(price) and old @town() is some(town) {
+    drawn = (old self).audience_this_morning(town).showing(old @box_office, price)
+    @box_office.paid(town) == old @box_office.paid(town) + drawn.crowd
+      and @purse == old @purse + drawn.takings - drawn.refunds
+      and @journal.last()?.showing == drawn
+  }
+
+  claim if succeeds and @ending is some(:presented(at_debut)) {
+    at_debut == (old self).astonishment_this_morning()
   }
 
   // No town forgets who has paid.

@@ -53,6 +53,19 @@ test "a crowd that was lied to sends bad news up the road the next morning" {
   expect (news.courier, news.origin, news.sent) == (Courier.rioters, Town.marseille, 4 * 24)
 }
 
+test "Paris loses nothing to a gazette until the first morning after it comes" {
+  gazette = Move.hire(Commission { medium: :gazette, tale: :tall })
+  var journey = after([:show(8), :walk(:aix), :walk(:avignon), :walk(:avignon), gazette])
+
+  // The mail takes 64 hours over the 16 stages from Avignon.
+  by_day = List.filled_by(4, _ => {
+    journey.play(:rest(:field))
+    Int(journey.astonishment())
+  })
+
+  expect by_day == [100, 100, 90, 88]
+}
+
 test "the king's patience ends on 15 July" {
   var journey = after(List.filled(55, Move.rest(:field)))
   expect journey.ending is none

@@ -64,7 +64,7 @@ spec fn has_heard_nothing(rumors: [Rumor], town: Town, hour: Int) -> Bool {
 }
 
 // The rumors whose couriers have got to a town by this hour.
-pub spec fn arrived(rumors: [Rumor], town: Town, hour: Int) -> [Rumor] {
+spec fn arrived(rumors: [Rumor], town: Town, hour: Int) -> [Rumor] {
   rumors.filter(rumor => has_reached(rumor, town, hour))
 }
 
