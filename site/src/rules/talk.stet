@@ -25,6 +25,7 @@ pub proof fn builds_and_then_fades(earlier: Int, later: Int) {
 // A rumor acts on a town only through this, and has no force there until it has arrived.
 fn force(rumor: Rumor, town: Town, hour: Int) -> Percent {
   claim if result > 0 { rumor.arrival(town) is some(heard) and heard < hour }
+  claim if rumor.arrival(town) is some(heard) and heard < hour { result == swell(hour - heard) }
 
   swell(rumor.age_in(town, hour) else return 0)
 }
@@ -106,7 +107,7 @@ pub const staleness_per_day = 2
 
 // A report spoils some of the surprise when it reaches Paris, and more for each day after that.
 pub fn spoiled_by(rumor: Rumor, hour: Int) -> Int {
-  claim result >= 0
+  claim if has_reached(rumor, :paris, hour) { result > 0 } else { result == 0 }
 
   age = rumor.age_in(:paris, hour) else return 0
   bad_name = max(0, -rumor.courier.loudness) / 2
@@ -114,7 +115,7 @@ pub fn spoiled_by(rumor: Rumor, hour: Int) -> Int {
 }
 
 pub fn astonishment(rumors: [Rumor], hour: Int) -> Percent {
-  claim if has_heard_nothing(rumors, :paris, hour) { result == 100 }
+  claim (result == 100) == has_heard_nothing(rumors, :paris, hour)
 
   max(0, 100 - rumors.sum(rumor => spoiled_by(rumor, hour)))
 }
@@ -144,4 +145,58 @@ proof fn only_arrived_news_is_believed(rumors: [Rumor], town: Town, hour: Int) {
 
 pub proof fn only_arrived_news_spoils_the_surprise(rumors: [Rumor], hour: Int) {
   claim astonishment(rumors, hour) == astonishment(arrived(rumors, :paris, hour), hour)
+}
+
+// Of two reports that reach Paris together, a riot costs it more than angry letters do, and they
+// cost more than the same tale from anyone else.
+pub proof fn bad_news_costs_more(worse: Rumor, better: Rumor, hour: Int) {
+  require worse.arrival(:paris) == better.arrival(:paris) and has_reached(worse, :paris, hour)
+  require worse.tale == better.tale
+
+  spec costs_more = spoiled_by(worse, hour) > spoiled_by(better, hour)
+  claim if worse.courier == :rioters and better.courier != :rioters { costs_more }
+  claim if worse.courier == :grumblers and better.courier is not :grumblers | :rioters {
+    costs_more
+  }
+}
+
+pub proof fn a_taller_tale_costs_more(taller: Rumor, modest: Rumor, hour: Int) {
+  require taller.arrival(:paris) == modest.arrival(:paris) and has_reached(taller, :paris, hour)
+  require taller.courier == modest.courier and taller.tale.pull > modest.tale.pull
+
+  claim spoiled_by(taller, hour) > spoiled_by(modest, hour)
+}
+
+// Waiting never brings the surprise back.
+pub proof fn paris_never_forgets(rumor: Rumor, earlier: Int, later: Int) {
+  require earlier <= later
+
+  claim spoiled_by(rumor, later) >= spoiled_by(rumor, earlier)
+  claim if has_reached(rumor, :paris, earlier) and later >= earlier + 24 {
+    spoiled_by(rumor, later) > spoiled_by(rumor, earlier)
+  }
+}
+
+// It's the same report to that town, except that good news may have grown in the telling.
+spec fn exaggerates(taller: Rumor, modest: Rumor, town: Town) -> Bool {
+  taller.courier == modest.courier
+    and taller.arrival(town) == modest.arrival(town)
+    and (taller.tale == modest.tale
+      or (taller.courier.loudness > 0 and taller.tale.pull > modest.tale.pull))
+}
+
+pub proof fn taller_tales_excite_no_less(taller: [Rumor], modest: [Rumor], town: Town, hour: Int) {
+  require taller.size == modest.size
+  require every i in 0..modest.size { exaggerates(taller[i], modest[i], town) }
+
+  claim in_town(taller, town, hour).excitement >= in_town(modest, town, hour).excitement
+
+  prove every i in 0..modest.size { force(taller[i], town, hour) == force(modest[i], town, hour) }
+  prove every courier: Courier {
+    stir(taller, courier, town, hour) >= stir(modest, courier, town, hour)
+  } by {
+    prove strongest_pull(taller, courier, town, hour) >= strongest_pull(modest, courier, town, hour)
+    prove courier.loudness > 0
+      or strongest_pull(taller, courier, town, hour) <= strongest_pull(modest, courier, town, hour)
+  }
 }

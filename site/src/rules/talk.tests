@@ -56,3 +56,25 @@ test "Paris is less astonished for each day that it has known" {
   expect astonishment(rumors, 4 * 24) == 84
   expect astonishment(rumors, 400 * 24) == 0
 }
+
+// This is at the hour that the courier gets there.
+fn astonishment_after(courier: Courier, tale: Tale) -> Int {
+  rumor = Rumor(courier, tale, :fontainebleau, 0, roads.route(:fontainebleau, :paris))
+  astonishment([rumor], 2 * courier.pace)
+}
+
+test astonishment_after {
+  :admirers, :plain    => 98
+  :gazette, :plain     => 98
+  :gazette, :tall      => 90
+  :gazette, :monstrous => 78
+  :grumblers, :plain   => 86
+  :rioters, :plain     => 76
+}
+
+test "Paris counts every report that it has had, even two of a kind, and none that's on the road" {
+  route = roads.route(:fontainebleau, :paris)
+  rumors = [0, 24].map(sent => Rumor(:peddler, :tall, :fontainebleau, sent, route))
+  expect astonishment(rumors, 47) == 90
+  expect astonishment(rumors, 48) == 78
+}
