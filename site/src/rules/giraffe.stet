@@ -39,6 +39,10 @@ pub type Giraffe {
   pub readonly hay: Bales,
   pub readonly coat: CoatDays,
 }
+  // Between towns, she's partway along a real road.
+  claim if @place is :on_road(from, to, walked) {
+    roads.between(from, to) is some(road) and 0 < walked < road.stages
+  }
 
 pub fn Giraffe.new() -> Giraffe {
   Giraffe { place: :in_town(:marseille), fatigue: 0, hay: 3, coat: 0 }
@@ -48,15 +52,32 @@ pub fn Giraffe.is_tired(self) -> Bool { @fatigue >= tired_at }
 
 // The road that she'd take toward a town. Once she has set out, she doesn't turn back.
 pub fn Giraffe.road_to(self, town: Town) -> roads.Road? {
+  claim if @place is :in_town(here) { result == roads.between(here, town) }
+  claim if @place is :on_road(_, to, _) { (result is not none) == (to == town) }
+
   match @place {
     :in_town(here) => roads.between(here, town)
     :on_road(from, to, _) => if to == town { roads.between(from, to) } else { none }
   }
 }
 
+pub spec fn is_one_stage_on(before: Place, to: Town, now: Place) -> Bool {
+  (from, walked) = match before {
+    :in_town(town) => (town, 0)
+    :on_road(start, end, stages) => if end == to { (start, stages) } else { return false }
+  }
+
+  match now {
+    :in_town(town) => town == to and roads.between(from, to)?.stages == walked + 1
+    :on_road(start, end, stages) => start == from and end == to and stages == walked + 1
+  }
+}
+
 // Walks one stage. Every caller has to prove that she isn't tired.
 pub fn Giraffe.walk(edit self, to: Town, is_raining: Bool) {
-  proved require not @is_tired()
+  proved require not @is_tired() and @road_to(to) is not none
+  claim is_one_stage_on(old @place, to, @place)
+  claim @fatigue >= old @fatigue + 2
 
   road = @road_to(to) else panic("no road leads there")
   (from, walked) = match @place {

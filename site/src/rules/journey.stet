@@ -172,6 +172,17 @@ pub fn Journey.play(edit self, move: Move) {
     succeeds == (old @giraffe.fatigue < 8 and old @giraffe.road_to(to) is not none)
   }
 
+  // Only a walk moves her, by one stage, and it always tires her. Only a rest relieves her.
+  claim if succeeds and move is :walk(to) {
+    giraffe.is_one_stage_on(old @giraffe.place, to, @giraffe.place)
+      and @giraffe.fatigue >= old @giraffe.fatigue + 2
+  } else {
+    @giraffe.place == old @giraffe.place
+  }
+
+  claim move is :rest(_) or @giraffe.fatigue >= old @giraffe.fatigue
+  claim if move == :rest(:field) { succeeds == (old @ending is none and old @town() != :paris) }
+
   // News that has been sent never changes, and more can only start from where she is, from now on.
   claim every i in 0..old @rumors.size { @rumors.get(i) == old @rumors[i] }
   claim every i in old @rumors.size..@rumors.size {

@@ -35,11 +35,16 @@ pub const all: List<Road> = [
   level(:fontainebleau, :paris, 2),
 ]
 
+spec fn Road.joins(self, one: Town, other: Town) -> Bool {
+  (@south, @north) == (one, other) or (@south, @north) == (other, one)
+}
+
 pub fn between(one: Town, other: Town) -> Road? {
-  claim if result is some(road) {
-    all.has(road)
-      and ((road.south, road.north) == (one, other) or (road.south, road.north) == (other, one))
+  claim every road in all {
+    if road.joins(one, other) { result == road }
   }
+
+  claim if result is some(road) { all.has(road) and road.joins(one, other) }
 
   all.first_where(road => {
     (road.south == one and road.north == other) or (road.south == other and road.north == one)
