@@ -39,6 +39,10 @@ pub table Refusal | reason: Str {
 // A line of the accounts. `place` is where she was before the move.
 pub data Entry { day: Int, place: Place, move: Move, francs: Int, showing: Showing? = none }
 
+spec fn Entry.crowd_in(self, town: Town) -> Int {
+  if @showing is some(showing) and showing.town == town { showing.crowd } else { 0 }
+}
+
 pub type Ending = presented(astonishment: Percent) | too_late
 
 pub type Journey {
@@ -61,9 +65,31 @@ pub type Journey {
   } else {
     0 <= @day <= 56
   }
+  // However often she's shown in a town, its crowds add up to no more than the tickets sold there.
+  claim every town: Town {
+    @journal.sum(entry => entry.crowd_in(town)) <= @box_office.paid(town)
+  }
+  // The rest bind every method, even one that's added later. No town forgets who has paid.
+  claim every method {
+    every town: Town { @box_office.paid(town) >= old @box_office.paid(town) }
+  }
+  // A tired giraffe stays where she is.
+  claim every method {
+    old @giraffe.fatigue < 8 or @giraffe.place == old @giraffe.place
+  }
+  // News that has been sent never changes, and more can only start from where she is, from now on.
+  claim every method {
+    every i in 0..old @rumors.size { @rumors.get(i) == old @rumors[i] }
+  }
+  claim every method {
+    every i in old @rumors.size..@rumors.size {
+      old @giraffe.place == :in_town(@rumors[i].origin) and @rumors[i].sent >= old @day * 24
+    }
+  }
 
 pub fn Journey.new(seed: Int) -> Journey {
   claim result.purse == 0 and result.day == 0 and result.giraffe.place == :in_town(:marseille)
+  claim every rumor in result.rumors { rumor.origin == :marseille }
 
   Journey { almanac: Almanac(seed), rumors: [publicity.sailors_gossip()] }
 }
@@ -166,8 +192,7 @@ pub fn Journey.play(edit self, move: Move) {
 
   claim if old @ending is not none { fails }
 
-  // A tired giraffe stays where she is, whatever the move, and a rested one never refuses a road.
-  claim if old @giraffe.fatigue >= 8 { @giraffe.place == old @giraffe.place }
+  // A rested giraffe never refuses a road.
   claim if move is :walk(to) and old @ending is none and old @town() != :paris {
     succeeds == (old @giraffe.fatigue < 8 and old @giraffe.road_to(to) is not none)
   }
@@ -183,12 +208,6 @@ pub fn Journey.play(edit self, move: Move) {
   claim move is :rest(_) or @giraffe.fatigue >= old @giraffe.fatigue
   claim if move == :rest(:field) { succeeds == (old @ending is none and old @town() != :paris) }
 
-  // News that has been sent never changes, and more can only start from where she is, from now on.
-  claim every i in 0..old @rumors.size { @rumors.get(i) == old @rumors[i] }
-  claim every i in old @rumors.size..@rumors.size {
-    old @town() == @rumors[i].origin and @rumors[i].sent >= old @day * 24
-  }
-
   // The crowd that pays is the one drawn by the news that has arrived by that morning, and so is
   // the astonishment by which the journey is judged.
   claim if succeeds and move is :show(price) and old @town() is some(town) {
@@ -202,8 +221,11 @@ pub fn Journey.play(edit self, move: Move) {
     at_debut == (old self).astonishment_this_morning()
   }
 
-  // No town forgets who has paid.
-  claim every town: Town { @box_office.paid(town) >= old @box_office.paid(town) }
+  // Tickets are only sold at a showing, to the town that she's in.
+  claim every town: Town {
+    (move is :show(_) and old @town() == town)
+      or @box_office.paid(town) == old @box_office.paid(town)
+  }
 
   // Money only comes from residents who are paying for their first sight.
   claim if move is :show(price) and old @town() is some(town) {
