@@ -1,9 +1,16 @@
+import widgets/dialog
 import ./desk/desk { Desk }
+import ./desk/finale
 import ./desk/masthead { Masthead }
 import ./desk/scene { Scene }
 import ./desk/status { Status }
 import ./map/road_map { RoadMap }
 import ./map/town_card { TownCard }
+import ./state
+
+// A journey is only thrown away after asking, or from the page that gives its verdict.
+claim before masthead.abandon() { dialog.confirm returned true }
+claim never uses state.start_again except [masthead.abandon, finale.Finale]
 
 view Page() {
   <main class="game light">

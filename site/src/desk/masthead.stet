@@ -36,8 +36,10 @@ fn start_over() {
     decline: "Keep walking",
     is_destructive: true,
   )
-  if is_sure { state.start_again() }
+  if is_sure { abandon() }
 }
+
+pub fn abandon() { state.start_again() }
 
 view Help(on.close) {
   <dialog.Dialog class="help" aria-label="Instructions" on.close={on.close()}>

@@ -21,6 +21,8 @@ pub fn Game.latest(self) -> Journey { @on_day(Int.max_value()) }
 
 // Does nothing if the move is refused. A walk goes on until she arrives, or will go no farther.
 pub fn Game.play(edit self, move: Move) {
+  claim @seed == old @seed and every i in 0..old @moves.size { @moves.get(i) == old @moves[i] }
+
   var journey = @latest()
   loop {
     journey.play(move) catch _ { return }
@@ -33,5 +35,13 @@ pub fn Game.play(edit self, move: Move) {
 pub fn Game.can_take_back(self) -> Bool { @moves.last() is some(move) and not move.takes_a_day() }
 
 pub fn Game.take_back(edit self) {
+  // Only the latest purchase is undone, and never a day.
+  claim @seed == old @seed
+  claim if (old @moves).last() is some(:buy_hay(_) | :buy_coat | :hire(_)) {
+    @moves == (old @moves)[..old @moves.size - 1]
+  } else {
+    @moves == old @moves
+  }
+
   if @can_take_back() { _ = @moves.pop() }
 }
