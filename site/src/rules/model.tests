@@ -1,0 +1,261 @@
+// The game written again, plainly and with its own figures, to compare with the real one over whole
+// journeys. It shares only the towns, the routes between them and the almanac.
+import random { Rng }
+import ./almanac { Almanac }
+import ./box_office { Price }
+import ./giraffe { Bales, Lodging }
+import ./journey { Ending, Journey, Move }
+import ./publicity { Commission, Medium }
+import ./roads
+import ./rumor { Courier, Tale }
+import ./towns { Town }
+
+// That's the hours for a stage, and the excitement at best.
+table habits(courier: Courier) -> (Int, Int) {
+  :peddler   => (12, 20)
+  :handbills => (8, 28)
+  :gazette   => (4, 36)
+  :sailors   => (48, 50)
+  :admirers  => (14, 8)
+  :grumblers => (6, -25)
+  :rioters   => (4, -45)
+}
+
+// These are for the truth, a tall tale and a monstrous lie.
+const pulls = [100, 160, 230]
+const letdowns = [0, 42, 84]
+const spoils = [2, 10, 22]
+
+data Report { town: Town, hour: Int, courier: Courier, tale: Tale }
+
+// She has `walked` stages from `from` toward `to`, and is in a town when they're the same.
+data Model {
+  almanac: Almanac,
+  day: Int = 0,
+  purse: Int = 0,
+  from: Town = :marseille,
+  to: Town = :marseille,
+  walked: Int = 0,
+  fatigue: Int = 0,
+  hay: Int = 3,
+  coat: Int = 0,
+  paid: List<Int> = List.filled(Town.all.size, 0),
+  reports: List<Report> = [],
+  hired_today: List<Commission> = [],
+  ending: Ending? = none,
+}
+
+fn Model.tell(edit self, towns: [Town], courier: Courier, tale: Tale, day: Int) {
+  for town in towns {
+    hour = day * 24 + roads.distance(@from, town) * habits(courier).0
+    @reports.push(Report { town, hour, courier, tale })
+  }
+}
+
+fn Model.within(self, stages: Int) -> List<Town> {
+  Town.all.filter(town => roads.distance(@from, town) <= stages)
+}
+
+fn Model.heard_in(self, town: Town) -> List<Report> {
+  @reports.filter(report => report.town == town and report.hour <= @day * 24)
+}
+
+fn Model.astonishment(self) -> Int {
+  if @ending is some(:presented(at_debut)) { return at_debut }
+  var left = 100
+  for report in @heard_in(:paris) {
+    left -= spoils[Int(report.tale)] + 2 * ((@day * 24 - report.hour) / 24)
+    if report.courier == :grumblers { left -= 12 }
+    if report.courier == :rioters { left -= 22 }
+  }
+
+  max(0, left)
+}
+
+// The excitement where she is, and the letdown that's in store.
+fn Model.talk(self) -> (Int, Int) {
+  var loudest = List.filled(Courier.all.size, 0), letdown = 0
+  for report in @heard_in(@from) {
+    age = @day * 24 - report.hour
+    force = max(0, min(100 * age / 96, 100 * (288 - age) / 192))
+    stir = habits(report.courier).1 * pulls[Int(report.tale)] * force / 10_000
+    if stir.abs() > loudest[Int(report.courier)].abs() { loudest[Int(report.courier)] = stir }
+    if force > 0 { letdown = max(letdown, letdowns[Int(report.tale)]) }
+  }
+
+  (loudest.sum().clamp(0, 100), letdown)
+}
+
+fn Model.show(edit self, price: Int) {
+  town = @from
+  temper = @almanac.temper(town)
+  (excitement, letdown) = @talk()
+  var interest = min(100, (if temper == :curious { 20 } else { 5 }) + excitement * 9 / 10)
+  if @almanac.is_raining(@day) { interest = interest * 2 / 3 }
+  willing = town.residents * interest / 100 * (town.top_price - price) / town.top_price
+  crowd = max(0, willing - @paid[Int(town)])
+
+  wrath = match temper {
+    :credulous => 50
+    :quarrelsome => 160
+    else => 100
+  }
+
+  dearness = 100 * price / town.top_price
+  anger = if crowd == 0 { 0 } else { letdown * wrath * (100 + 2 * dearness) / 30_000 }
+  (refunded, strain) = if anger >= 55 { (40, 4) } else if anger >= 30 { (15, 2) } else { (0, 1) }
+
+  takings = crowd * price / 20
+  @paid[Int(town)] += crowd
+  @purse += takings - takings * refunded / 100
+  if town == :paris {
+    @ending = :presented(@astonishment())
+  } else if crowd >= 300 {
+    if anger < 15 { @tell(@within(3), :admirers, :plain, @day + 1) }
+    if 30 <= anger < 55 { @tell(@within(6), :grumblers, :plain, @day + 1) }
+    if anger >= 55 { @tell(@within(10), :rioters, :plain, @day + 1) }
+  }
+
+  @spend_day(strain, false)
+}
+
+fn Model.spend_day(edit self, exertion: Int, is_outdoors: Bool) {
+  is_wet = is_outdoors and @almanac.is_raining(@day)
+  hardships = [@hay == 0, is_wet and @coat == 0].count(is_so => is_so)
+  @fatigue = (@fatigue + exertion + 2 * hardships).clamp(0, 12)
+  @hay = max(0, @hay - 1)
+  if is_wet { @coat = max(0, @coat - 1) }
+  @hired_today.clear()
+  @day += 1
+  if @day == 56 and @from != :paris { @ending = :too_late }
+}
+
+fn Model.pay(edit self, francs: Int) -> Bool {
+  if francs > @purse { return false }
+  @purse -= francs
+  true
+}
+
+fn Model.walk(edit self, to: Town) -> Bool {
+  road = roads.between(@from, to) else return false
+  if @fatigue >= 8 or (@walked > 0 and to != @to) { return false }
+  (@to, @walked) = (to, @walked + 1)
+  if @walked == road.stages { (@from, @walked) = (to, 0) }
+  @spend_day(if road.is_steep { 3 } else { 2 }, true)
+  true
+}
+
+fn Model.hire(edit self, commission: Commission) -> Bool {
+  (courier, francs, towns) = match commission.medium {
+    :peddler(to) => {
+      on_the_way = roads.route(@from, to).map(hop => hop.from) + [to]
+      (Courier.peddler, 25 * max(1, roads.distance(@from, to)), on_the_way)
+    }
+    :handbills => (Courier.handbills, 350, @within(6))
+    :gazette => (Courier.gazette, 600, @within(1000))
+  }
+
+  if courier != :peddler and not @from.is_city { return false }
+  if @hired_today.has(commission) or not @pay(francs) { return false }
+  @hired_today.push(commission)
+  @tell(towns, courier, commission.tale, @day)
+  true
+}
+
+// Returns false if the move is refused.
+fn Model.play(edit self, move: Move) -> Bool {
+  if @ending is not none or (@from == :paris and move is not :show(_)) { return false }
+  if @walked > 0 and move is not :walk(_) | :rest(:field) { return false }
+  match move {
+    :show(price) => @show(price)
+    :walk(to) => return @walk(to)
+    :hire(commission) => return @hire(commission)
+    :rest(:field) => @spend_day(-4, true)
+    :rest(:stable) if @purse >= 120 => {
+      @purse -= 120
+      @spend_day(-7, false)
+    }
+    :rest(:orangery) if @purse >= 300 and @from.is_city => {
+      @purse -= 300
+      @spend_day(-12, false)
+    }
+    :buy_coat if @purse >= 140 and @coat < 4 => (@purse, @coat) = (@purse - 140, 4)
+    :buy_hay(bales) if @purse >= bales * @from.hay_price and @hay + bales <= 10 => {
+      (@purse, @hay) = (@purse - bales * @from.hay_price, @hay + bales)
+    }
+    else => return false
+  }
+
+  true
+}
+
+fn any_move(edit rng: Rng, ahead: Town) -> Move {
+  anywhere = Town.all[rng.below(Town.all.size)]
+  media = [Medium.peddler(ahead), :peddler(ahead), :peddler(anywhere), :handbills, :gazette]
+  match rng.below(8) {
+    0 => :walk(anywhere)
+    1 => :show(Price(1 + rng.below(40)))
+    2 => :rest(Lodging.all[rng.below(3)])
+    3 => :buy_hay(Bales(rng.below(11)))
+    4 => :buy_coat
+    else => :hire(Commission { medium: media[rng.below(5)], tale: Tale.all[rng.below(3)] })
+  }
+}
+
+// Moves that are drawn evenly leave her penniless in Provence, so most of these are sensible.
+fn likely_move(edit rng: Rng, model: Model) -> Move {
+  ahead = roads.route(model.to, :paris).first()?.to else :paris
+  if rng.below(3) == 0 { return any_move(edit rng, ahead) }
+  if model.walked == 0 {
+    if model.paid[Int(model.to)] == 0 { return :show(Price(model.to.top_price / 2)) }
+    if model.hired_today.is_empty() and model.purse >= 100 and model.fatigue < 8 {
+      return :hire(Commission { medium: :peddler(ahead), tale: Tale.all[rng.below(3)] })
+    }
+
+    if model.hay < 4 and model.purse >= 200 { return :buy_hay(5) }
+  }
+
+  if model.fatigue >= 8 { return :rest(:field) }
+  :walk(if model.walked > 0 { model.to } else { ahead })
+}
+
+fn play_both(seed: Int) -> Journey {
+  var journey = Journey(seed)
+  var model = Model { almanac: Almanac(seed) }
+  var rng = random.stream(seed, 1)
+  model.tell([:marseille, :aix], :sailors, :plain, -4)
+  while model.ending is none {
+    move = likely_move(edit rng, model)
+    is_allowed = model.play(move)
+    expect (move, journey.allows(move)) == (move, is_allowed)
+    if not is_allowed { continue }
+
+    journey.play(move)
+    animal = journey.giraffe
+    expect (journey.day, journey.purse, journey.ending) == (model.day, model.purse, model.ending)
+    expect [animal.fatigue, animal.hay, animal.coat] == [model.fatigue, model.hay, model.coat]
+    expect animal.place
+      == if model.walked == 0 {
+        :in_town(model.to)
+      } else {
+        :on_road(model.from, model.to, model.walked)
+      }
+
+    expect Town.all.map(town => journey.box_office.paid(town)) == model.paid
+    expect journey.astonishment() == model.astonishment()
+  }
+
+  journey
+}
+
+test "any journey agrees with the plain model" (seed: Int) { _ = play_both(seed) }
+
+test "the journeys that are compared meet every courier and both endings" {
+  journeys = List.filled_by(100, seed => play_both(seed))
+  for courier in Courier.all {
+    expect journeys.count(journey => journey.rumors.any(rumor => rumor.courier == courier)) >= 5
+  }
+
+  expect journeys.count(journey => journey.ending == :too_late) >= 10
+  expect journeys.count(journey => journey.ending is some(:presented(1..=99))) >= 10
+}
