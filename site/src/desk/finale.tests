@@ -1,5 +1,10 @@
 import test_tabs { BrowserTab, css, wait }
 import ../helpers { figures, open_after, spend_time }
+import ../rules/box_office { Price }
+import ../rules/game { Game }
+import ../rules/journey { Move }
+import ../rules/publicity { Commission, Medium }
+import ../rules/towns { Town }
 
 with test_tabs
 
@@ -48,6 +53,7 @@ test "a peddler to each town, and two printings, are enough to win" {
   tab = open_after([])
   play_through(tab, true)
   expect tab.texts(css("#reckoning dt + dd")) == ["4,410 fr", "84%", "3,704"]
+  expect tab.stored(:local, "best score") == "3704" and tab.count(css(".short")) == 0
   tab.reload()
   expect tab.is_visible("Your best: 3,704")
   expect tab.is_visible("Paris Goes Giraffe-Mad")
@@ -66,6 +72,7 @@ test "a late journey ends, can be watched again, and can be left in the middle o
   tab.click("Travel")
   spend_time(tab, "Open field")
   expect tab.is_visible("The King Sends Dragoons") and not tab.is_visible("Travel")
+  expect tab.count(css("#reckoning")) == 0
   tab.click("Watch the journey again")
   wait(1.1s)
   expect figures(tab)[0] == "22 May"
@@ -73,4 +80,49 @@ test "a late journey ends, can be watched again, and can be left in the middle o
   wait(2s)
   expect figures(tab) == ["20 May", "0 fr", "3 bales", "0", "100%"]
   expect not tab.is_disabled("Open the gates for a day")
+}
+
+// A gazette from Lyon gets to Paris weeks ahead of her. She waits at Troyes so as to arrive on the
+// last day.
+fn stale_journey(sends_peddlers: Bool) -> List<Move> {
+  var game = Game { seed: 1827, moves: [:show(8)] }
+  for town in [Town.aix, :avignon, :valence, :lyon, :chalon, :dijon, :troyes, :paris] {
+    while town == :paris and game.latest().day < 52 { game.play(:rest(:field)) }
+    if sends_peddlers {
+      game.play(:hire(Commission { medium: :peddler(town), tale: :plain }))
+    }
+
+    if sends_peddlers and town == :paris {
+      for medium in [Medium.handbills, :gazette] {
+        game.play(:hire(Commission { medium, tale: :plain }))
+      }
+    }
+
+    game.play(:buy_hay(4))
+    while game.latest().town() != town {
+      game.play(if game.latest().giraffe.is_tired() { :rest(:field) } else { :walk(town) })
+    }
+
+    game.play(:show(Price(town.top_price / 2)))
+    if town == :lyon {
+      game.play(:hire(Commission { medium: :gazette, tale: :plain }))
+    }
+  }
+
+  game.moves
+}
+
+test "a rich journey that Paris has tired of falls short only in astonishment" {
+  tab = open_after(stale_journey(true))
+  expect tab.texts(css("article h2")) == ["Giraffe Arrives at Last"]
+  expect tab.texts(css("#reckoning dd"))
+    == ["4,588 fr", "Goal: 4,000 fr", "8%", "Goal: 75%", "367", "Your best: 367"]
+  expect tab.texts(css(".short dt")) == ["× Astonishment"]
+  expect tab.texts(css("#date > *")) == ["0 days left", "16 July"]
+}
+
+test "a poor one falls short in both" {
+  tab = open_after(stale_journey(false))
+  expect tab.texts(css("article h2")) == ["Tall Animal Delivered"]
+  expect tab.texts(css(".short dt")) == ["Purse", "× Astonishment"]
 }

@@ -1,0 +1,66 @@
+import json
+import test_tabs { BrowserTab, css, wait }
+import ./helpers { figures, open_after }
+
+with test_tabs
+
+fn saved_game(tab: BrowserTab) -> Game {
+  json.decode<Game>(tab.stored(:local, "game") else panic("nothing is saved"))
+}
+
+test "a walk that's being watched gives way to what another tab has saved" {
+  tab = open_after([])
+  tab.click("Travel")
+  tab.click("To Arles")
+  expect tab.is_visible("Skip ahead")
+  tab.store(:local, "game", json.encode(Game { seed: 1, moves: List.filled(5, Move.rest(:field)) }))
+  expect figures(tab)[0] == "25 May" and not tab.is_visible("Skip ahead")
+}
+
+test "a tab that has missed another's showing can't charge the same people again" {
+  tab = open_after([])
+  tab.store(:local, "game", json.encode(Game { seed: 1827, moves: [:show(8)] }), is_heard: false)
+  expect tab.texts(css("#forecast dd"))[1] == "1,750"
+  tab.click("Open the gates for a day")
+  wait(4s)
+  expect figures(tab)[..2] == ["22 May", "700 fr"]
+}
+
+test "a tab that doesn't know that she's tired can't make her walk" {
+  tab = open_after([:walk(:aix)])
+  tab.click("Travel")
+  tired = Game { seed: 1827, moves: [:walk(:aix), :walk(:gap), :walk(:gap)] }
+  tab.store(:local, "game", json.encode(tired), is_heard: false)
+  tab.click("To Gap")
+  wait(4s)
+  expect saved_game(tab) == tired and tab.is_disabled("To Gap")
+}
+
+test "the verdict waits until the last day has been watched, and stays up during a replay" {
+  tab = open_after(List.filled(55, :rest(:field)))
+  tab.click("Travel")
+  tab.click("Open field")
+  expect not tab.is_visible("The King Sends Dragoons")
+  wait(1s)
+  tab.click("Watch the journey again")
+  expect figures(tab)[0] == "20 May" and tab.is_visible("The King Sends Dragoons")
+}
+
+test "she's seen to walk on a day that began with a purchase" {
+  tab = open_after([:show(8), :buy_coat])
+  tab.click("Travel")
+  tab.click("To Aix")
+  expect tab.count(css("figure .walking")) == 1 and tab.count(css(".procession .walking")) == 1
+}
+
+test "each new journey has another seed" {
+  tab = open_after([:show(8)])
+  var seeds = Set.of([1827])
+  for _ in 0..3 {
+    tab.click("Start over")
+    tab.click("Abandon it")
+    seeds.add(saved_game(tab).seed)
+  }
+
+  expect seeds.size == 4 and saved_game(tab).moves.is_empty()
+}
