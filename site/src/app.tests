@@ -11,8 +11,20 @@ test "the map has every town and road, and the giraffe is at Marseille" {
 
 test "the instructions open and close" {
   tab = open_tab("/")
+  expect tab.is_visible(
+    "Reach Paris by 15 July, and end with 4,000 fr and the capital 75% astonished."
+  )
   tab.click("How to play")
   expect tab.is_visible("How to walk a giraffe to Paris")
+  for rule in [
+    "builds for 4 days and fades over 8.",
+    "20 sous to the franc",
+    "hay adds 2 more",
+    "At 8 she won’t walk",
+  ] {
+    expect tab.has_text(css(".help"), rule)
+  }
+
   tab.press("escape")
   expect not tab.is_visible("How to walk a giraffe to Paris")
 }

@@ -2,6 +2,15 @@ import json
 import test_tabs { BrowserTab, css, open_blank_tab, wait }
 import ./rules/game { Game }
 import ./rules/journey { Move }
+import ./rules/publicity { Commission }
+
+// After these, Marseille would be angry at a price of up to 7 sous, and would riot at 8.
+pub const lying_to_marseille: List<Move> = [
+  :show(12),
+  :hire(Commission { medium: :handbills, tale: :monstrous }),
+  :rest(:field),
+  :rest(:field),
+]
 
 // Opens the page on a game in which these moves have been made.
 pub fn open_after(moves: [Move]) -> BrowserTab {

@@ -1,5 +1,6 @@
 import test_tabs { css }
-import ../helpers { open_after }
+import ../helpers { lying_to_marseille, open_after }
+import ../rules/journey { Move }
 
 with test_tabs
 
@@ -8,6 +9,7 @@ test "the accounts list what was earned and spent, with the newest first" {
   tab.click("Accounts")
   expect tab.texts(css("#totals")) == ["You’ve taken 700 fr at the gates, and spent 176 fr."]
   expect tab.texts(css("td b")) == ["-36", "-140", "700"]
+  expect tab.texts(css(".spent")) == ["-36", "-140"]
   expect tab.texts(css("td"))[..2] == ["22 May", "Bought 2 bales of hay."]
 }
 
@@ -15,4 +17,15 @@ test "empty accounts say why" {
   tab = open_after([])
   tab.click("Accounts")
   expect tab.is_visible("The king sent no money.")
+}
+
+test "the accounts name the lie, and what each crowd took back for it" {
+  tab = open_after(lying_to_marseille + [Move.show(8), :show(4)])
+  tab.click("Accounts")
+  expect tab.texts(css("td span")) == [
+    "1,715 paid 4 sous in Marseille, and angrily took 51 fr back.",
+    "1,400 paid 8 sous in Marseille, then rioted and took 224 fr back.",
+    "Printed a monstrous lie on handbills.",
+    "875 paid 12 sous in Marseille, and were delighted.",
+  ]
 }

@@ -1,5 +1,6 @@
 import test_tabs { css }
-import ../helpers { figures, hint, open_after, spend_time }
+import ../helpers { figures, hint, lying_to_marseille, open_after, spend_time }
+import ../rules/journey { Move }
 import ../rules/publicity { Commission }
 
 with test_tabs
@@ -30,13 +31,13 @@ test "only a lower price brings anyone on the second day" {
 }
 
 test "a riot is forecast, with what it will cost" {
-  lie = Commission { medium: :handbills, tale: :monstrous }
-  tab = open_after([:show(12), :hire(lie), :rest(:field), :rest(:field)])
+  tab = open_after(lying_to_marseille)
 
   // The crew's 31%, the admirers' 4% and the handbills' 32% interest 4,550. Half would pay, and 875
   // already have.
   expect tab.texts(css("#forecast dd")) == ["8 sous", "1,400", "Rioting", "336 fr"]
-  expect hint(tab, open_gates).starts_with("They’ll take 224 fr back. Half of France")
+  expect hint(tab, open_gates)
+    == "They’ll take 224 fr back. Half of France will hear of it. Fatigue +4."
 
   // Up to 7 sous they'd only be angry, and from 13 nobody new would come.
   expect tab.count(css("rect.mood-angry")) == 7 and tab.count(css("rect.mood-rioting")) == 5
@@ -50,4 +51,37 @@ test "each town starts at its own price, and there's no showing on the road" {
   tab.click("Travel")
   spend_time(tab, "To Gap")
   expect tab.is_disabled("Show her")
+}
+
+test "the chart shows what's kept after refunds, and a bar picks its price" {
+  tab = open_after(lying_to_marseille)
+
+  // The riot's 336 fr is 66% of the 502 fr that an angry crowd would leave.
+  expect ["x", "y", "height"].map(name => tab.attribute(css("rect.chosen"), name) else "")
+    == ["71", "34", "68"]
+  tab.click(css(".booth rect:nth-of-type(6)"))
+  expect tab.texts(css("#forecast dd")) == ["6 sous", "1,968", "Angry", "502 fr"]
+  expect hint(tab, open_gates)
+    == "They’ll take 88 fr back. Angry letters will go ahead of you. Fatigue +2."
+}
+
+test "the page says whether a crowd is large enough to make news" {
+  tab = open_after([:show(8)])
+  tab.type("Admission", "5")
+  expect tab.texts(css("#forecast dd"))[1] == "319"
+  expect hint(tab, open_gates) == "They’ll praise her to the nearest towns. Fatigue +1."
+  tab.type("Admission", "6")
+  expect hint(tab, open_gates) == "So few will make no news. Fatigue +1."
+}
+
+test "the audience is described by today's weather, and by the tale that it has heard" {
+  tall_tale = Move.hire(Commission { medium: :peddler(:aix), tale: :tall })
+  rests = List.filled(4, Move.rest(:field))
+
+  // This is the last day of a wet spell, and the peak of the peddler's tale.
+  tab = open_after([Move.show(8)] + rests + rests + [tall_tale] + rests)
+  expect tab.texts(css("#audience")) == [
+    "Marseille is 32% excited, and expects a giant. The rain will keep a third at home. "
+      + "1,750 have paid already, and won’t again.",
+  ]
 }

@@ -1,5 +1,7 @@
 import test_tabs { css }
 import ../helpers { figures, hint, open_after }
+import ../rules/journey { Move }
+import ../rules/publicity { Commission }
 
 with test_tabs
 
@@ -14,8 +16,12 @@ test "a peddler's cost and effect are shown before he's sent" {
     "Gap hears on 23 May, and is keenest about 27 May. On 27 May she’d find it 32% excited, up from 0%.",
   ]
   expect tab.is_visible("Excites up to 32%") and tab.texts(css(".cost")) == ["100 fr"]
+  expect tab.is_checked("A tall tale") and tab.texts(css(".press strong")) == ["Colossal!"]
+  expect hint(tab, "Send the peddler")
+    == "He tells each town on his way, at 2 stages a day to her one."
   tab.click("Send the peddler")
   expect figures(tab)[1] == "600 fr"
+  expect tab.texts(css("#effect")) == ["Gap hears on 23 May, and is keenest about 27 May."]
 }
 
 test "a double click sends one rumor" {
@@ -44,4 +50,25 @@ test "there's no printer in a small town" {
   tab.click("Handbills")
   expect tab.is_disabled("Print the handbills")
   expect hint(tab, "Print the handbills") == "Only a city has a printer."
+  expect tab.attribute("Print the handbills", "aria-description")
+    == "350 francs. Only a city has a printer."
+}
+
+test "a rumor's effect is added to that of the news that's already on its way" {
+  tab = open_after([:show(8), :hire(Commission { medium: :peddler(:gap), tale: :tall })])
+  for choice in ["Spread the word", "Handbills", "Look at Gap"] { tab.click(choice) }
+
+  // The handbills' 28% will have been fading for 16 hours, which leaves 25%.
+  expect tab.texts(css("#effect")) == [
+    "Gap hears on 22 May, and is keenest about 26 May. On 27 May she’d find it 57% excited, up from 32%.",
+  ]
+  expect tab.attribute(css(".drafted rect:nth-of-type(7)"), "height") == "34"
+}
+
+test "Paris isn't said to lose more astonishment than it has left" {
+  var moves: List<Move> = [:show(8), :hire(Commission { medium: :gazette, tale: :monstrous })]
+  moves.grow_by(3, :rest(:field))
+  tab = open_after(moves)
+  for choice in ["Spread the word", "Gazette", "A monstrous lie"] { tab.click(choice) }
+  expect tab.texts(css("#effect strong")) == ["Paris will lose about 78 points of astonishment."]
 }

@@ -15,3 +15,10 @@ test "the gauges follow her fatigue, and the news that has reached Paris" {
   expect tab.attribute(css("#fatigue .level"), "style") == "width: 91%;"
   expect tab.attribute(css("#astonishment .level"), "style") == "width: 90%;"
 }
+
+test "each gauge marks the level that matters, and her last bale is no cause for alarm" {
+  tab = open_after([:walk(:arles)])
+  expect tab.attribute(css("#fatigue .mark"), "style") == "left: 66%;"
+  expect tab.attribute(css("#astonishment .mark"), "style") == "left: 75%;"
+  expect figures(tab)[2] == "1 bale" and tab.count(css(".alarming")) == 0
+}

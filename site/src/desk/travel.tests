@@ -1,5 +1,6 @@
 import test_tabs { css, wait }
 import ../helpers { figures, hint, open_after, spend_time }
+import ../rules/journey { Move }
 
 with test_tabs
 
@@ -20,6 +21,7 @@ test "she stops where the page said that she would, and goes on after a rest" {
   tab = open_after([:walk(:aix)])
   tab.click("Travel")
   expect hint(tab, "To Gap") == "3 days, steep. She’ll tire after 2. Not enough hay!"
+  expect hint(tab, "To Avignon") == "2 days."
   spend_time(tab, "To Gap")
   expect tab.is_disabled("To Gap")
   expect hint(tab, "To Gap") == "She’s tired, and won’t take another step."
@@ -52,7 +54,25 @@ test "the forecast shows the wet days, and the page warns of being late" {
   tab = open_after(List.filled(17, :rest(:field)))
   tab.click("Travel")
   expect tab.texts(css(".weather .rain")) == ["8 June", "9 June", "11 June"]
+  expect tab.count(css(".rain [aria-label=Rain]")) == 3 and tab.count(css("[aria-label=Fine]")) == 4
   expect tab.is_visible("Paris is 18 stages away. At her usual pace she’d be there about 11 July.")
-  for _ in 0..5 { spend_time(tab, "Open field") }
+  for _ in 0..4 { spend_time(tab, "Open field") }
+  expect tab.is_visible("Paris is 18 stages away. At her usual pace she’d be there about 15 July.")
+  spend_time(tab, "Open field")
   expect tab.is_visible("Paris is 18 stages away. At her usual pace she’ll be 1 day late!")
+}
+
+test "a wet field does her less good until she has a coat, which then wears" {
+  tab = open_after(
+    [Move.show(8)]
+      + List.filled(7, Move.rest(:field))
+      + [Move.walk(:arles), :rest(:field), :rest(:field)]
+  )
+  tab.click("Travel")
+  tab.click("A bale of hay")
+  expect hint(tab, "Open field") == "Fatigue 4 → 2" and hint(tab, "Inn stable") == "Fatigue 4 → 0"
+  tab.click("A raincoat")
+  expect hint(tab, "Open field") == "Fatigue 4 → 0"
+  spend_time(tab, "Open field")
+  expect hint(tab, "A raincoat") == "Hers has 3 days of rain left in it."
 }
