@@ -1,5 +1,5 @@
 import test_tabs { css }
-import ../helpers { figures, open_after, spend_time }
+import ../helpers { figures, lying_to_marseille, open_after, spend_time }
 import ../rules/journey { Move }
 
 with test_tabs
@@ -40,4 +40,24 @@ test "she wears a coat in the rain, once she has one" {
   tab.click("Travel")
   tab.click("A raincoat")
   expect tab.count(css(".coat")) == 1
+  for _ in 0..2 { spend_time(tab, "Open field") }
+  expect tab.count(css("figure .rain")) == 0 and tab.count(css(".coat")) == 0
+}
+
+test "a crowd waits calmly at the gates, and riots as soon as they open" {
+  tab = open_after(lying_to_marseille)
+  expect tab.count(css(".onlooker")) == 1400 / 40 and tab.count(css(".furious")) == 0
+  tab.click("Open the gates for a day")
+  expect tab.count(css(".furious .onlooker")) == 1400 / 40 and tab.count(css(".pitchfork")) == 18
+  expect tab.texts(css(".bubble + text")) == ["Swindlers!"]
+}
+
+test "she lies down to rest in the town, and leaves it behind to walk" {
+  tab = open_after([])
+  tab.click("Travel")
+  tab.click("Open field")
+  expect tab.count(css("figure .lying")) == 1 and tab.count(css(".skyline")) == 1
+  tab.click("Skip ahead")
+  tab.click("To Aix")
+  expect tab.count(css("figure .lying")) == 0 and tab.count(css(".skyline")) == 0
 }

@@ -1,7 +1,8 @@
 import test_tabs { css, wait }
-import ../helpers { open_after, spend_time }
+import ../helpers { lying_to_marseille, open_after, spend_time }
 import ../rules/journey { Move }
 import ../rules/publicity { Commission }
+import ../rules/towns { Town }
 
 with test_tabs
 
@@ -39,11 +40,13 @@ test "a town's card shows its excitement building and fading" {
   })
 
   expect heights == ["0", "4", "19", "9", "0"]
+  expect tab.attribute(css(".sent rect:nth-of-type(7)"), "y") == "61"
+  expect tab.count(css(".sent .tone-tall")) == 11
+  expect tab.texts(css("#prospects text")).last() == "7 June"
 }
 
 test "a riot marks the towns that have heard of it" {
-  lie = Move.hire(Commission { medium: :handbills, tale: :monstrous })
-  tab = open_after([:show(12), lie, :rest(:field), :rest(:field), :show(8)])
+  tab = open_after(lying_to_marseille + [Move.show(8)])
   expect tab.count(css(".tone-bad .courier")) == 3 and tab.count(css(".distrust")) == 0
   tab.click("Travel")
   spend_time(tab, "Open field")
@@ -65,9 +68,66 @@ test "the procession moves along the road during a day" {
   tab = open_after([])
   tab.click("Travel")
   tab.click("To Aix")
-  wait(400ms)
 
-  // That's half a day, on a road of one stage.
-  expected = geometry.along(:marseille, :aix, 0.5)
-  expect tab.attribute(css(".procession"), "transform") == "translate({expected.text()})"
+  // A day lasts 800 ms, and this road has one stage.
+  for part in [0.25, 0.5] {
+    wait(200ms)
+    expected = geometry.along(:marseille, :aix, part)
+    expect tab.attribute(css(".procession"), "transform") == "translate({expected.text()})"
+  }
+}
+
+test "as a day passes, a trail ends at its peddler, and the town ahead is dark until he gets there" {
+  tab = open_after([:show(8), peddler])
+  tab.click("Travel")
+  tab.click("Open field")
+  wait(200ms)
+  halfway = geometry.along(:marseille, :aix, 0.5).text()
+  trail = tab.attribute(css(".tone-tall .trail"), "d") else ""
+  expect trail.starts_with("M508.0 786.0") and trail.ends_with(halfway)
+  expect tab.attribute(css(".tone-tall .courier"), "transform") == "translate({halfway})"
+  expect tab.attribute(css(".tone-tall .trail"), "opacity") == "1"
+
+  wait(200ms)
+  expect tab.attribute(css(".tone-tall .ripple"), "cx") == "536"
+  expect tab.count(css("#halo-aix.tone-tall")) == 0
+  wait(100ms)
+  expect tab.count(css("#halo-aix.tone-tall")) == 1
+}
+
+test "the map marks the cities, the steep roads, each day's walk and the town that's picked" {
+  tab = open_after([])
+  expect tab.attribute("Look at Paris", "transform") == "translate(205 72)"
+  expect tab.count(css(".dot.city")) == 11 and tab.count(css(".verge.steep")) == 7
+
+  // The 39 roads have 93 stages, and the last of each ends at a town.
+  expect tab.count(css(".milestone")) == 93 - 39
+  expect tab.texts(css(".town[aria-pressed=true]")) == ["Avignon"]
+}
+
+test "she lies down on the map too when she's tired" {
+  tab = open_after([:walk(:aix), :walk(:gap)])
+  expect tab.count(css(".procession .lying")) == 1
+  spend_time(tab, "Open field")
+  expect tab.count(css(".procession .lying")) == 0
+}
+
+test "a card says that no excitement is coming, until a rumor is drafted for that town" {
+  tab = open_after([])
+  expect tab.is_visible("No excitement is on its way.")
+  tab.click("Spread the word")
+  expect not tab.is_visible("No excitement is on its way.")
+}
+
+test "a card explains each temper" {
+  tab = open_after([])
+  var seen = Set<Text>()
+  for town in Town.all {
+    tab.click("Look at {town.label}")
+    seen.add(tab.texts(css("#prospects p"))[1])
+  }
+
+  expect seen.size == 4 and seen.has("Sober: they take things as they come.")
+  expect seen.has("Credulous: they’re slow to anger.")
+  expect seen.has("Quarrelsome: they’re quick to anger.")
 }
