@@ -1,5 +1,13 @@
-import test_tabs { css, open_tab, wait }
+import json
+import test_tabs { BrowserTab, css, open_tab, wait }
 import ./helpers { figures, open_after }
+import ./rules/almanac
+import ./rules/game { Game }
+import ./rules/journey { Journey }
+import ./rules/model
+import ./rules/outlook
+import ./rules/talk
+import ./rules/towns { Town }
 
 with test_tabs
 
@@ -69,4 +77,51 @@ test "random clicking breaks nothing" {
   set_time_limit(120s)
   tab = open_after([:show(8)])
   tab.run_random_steps(120)
+}
+
+fn expect_figures_of(tab: BrowserTab, journey: Journey) {
+  expect figures(tab) == [
+    almanac.date(journey.day),
+    "{journey.purse.with_commas()} fr",
+    journey.giraffe.hay.with_noun("bale", "bales"),
+    "{journey.giraffe.fatigue}",
+    "{journey.astonishment()}%",
+  ]
+}
+
+fn expect_map_of(tab: BrowserTab, journey: Journey) {
+  hour = journey.day * 24
+  for town in Town.all {
+    heard = talk.in_town(journey.rumors, town, hour)
+    there = "[cx='{town.x}'][cy='{town.y}']"
+    expect (tab.count(css(".excitement.tone-{heard.expects.name}{there}")) == 1)
+      == (heard.excitement > 0)
+    expect (tab.count(css(".distrust{there}")) == 1) == (heard.distrust > 0)
+  }
+
+  legs = journey.rumors.flat_map(rumor => rumor.legs).filter(leg => leg.departs <= hour)
+  expect tab.count(css(".courier")) == legs.count(leg => hour < leg.arrives)
+  expect tab.count(css(".trail")) == legs.count(leg => hour < leg.arrives + 60)
+}
+
+fn expect_roads_of(tab: BrowserTab, journey: Journey) {
+  tab.click("Travel")
+  open_roads = Town.all.filter(town => journey.allows(:walk(town))).map(town => "To {town.label}")
+  expect tab.texts(css("[aria-label^='To ']:not([disabled]) b")).sorted() == open_roads.sorted()
+  expect tab.has_text(css(".progress"), "Paris is {outlook.stages_to(journey, :paris)} stage")
+}
+
+test "all through a random journey, the figures, the map and the roads on offer follow the rules" {
+  set_time_limit(120s)
+  seed = each(0..6)
+  tab = open_after([])
+  var game = Game { seed }
+  for entries in model.play_both(seed).journal.chunks(12) {
+    for entry in entries { game.moves.push(entry.move) }
+    tab.store(:local, "game", json.encode(game))
+    journey = game.latest()
+    expect_figures_of(tab, journey)
+    expect_map_of(tab, journey)
+    if journey.allows(:rest(:field)) { expect_roads_of(tab, journey) }
+  }
 }

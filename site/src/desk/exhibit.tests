@@ -47,7 +47,7 @@ test "each town starts at its own price, and there's no showing on the road" {
   tab = open_after([])
   tab.click("Travel")
   spend_time(tab, "To Aix")
-  expect tab.value("Admission") == "13"
+  expect tab.value("Admission") == "13" and tab.attribute("Admission", "max") == "26"
   tab.click("Travel")
   spend_time(tab, "To Gap")
   expect tab.is_disabled("Show her")

@@ -1,5 +1,5 @@
 import test_tabs { BrowserTab, css, wait }
-import ../helpers { figures, open_after, spend_time }
+import ../helpers { figures, hint, open_after, spend_time }
 import ../rules/box_office { Price }
 import ../rules/game { Game }
 import ../rules/journey { Move }
@@ -44,6 +44,7 @@ fn play_through(tab: BrowserTab, buys_rumors: Bool) {
   }
 
   expect tab.is_disabled("Travel") and tab.is_disabled("Spread the word")
+  expect hint(tab, "Present her to Paris") == "She has one debut, and it ends the journey."
   hurry(tab, "Present her to Paris")
 }
 

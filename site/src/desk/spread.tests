@@ -38,6 +38,7 @@ test "the page warns of a rumor that will reach Paris" {
   tab.click("Handbills")
   tab.click("Look at Lyon")
   expect tab.texts(css("#effect")) == ["This won’t reach Lyon."]
+  expect hint(tab, "Print the handbills") == "They go 6 stages down every road, at 3 stages a day."
 
   // The mail takes 3 days to her 36. That costs 2 points at once, and 2 for each day between.
   tab.click("Gazette")

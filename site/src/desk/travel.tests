@@ -35,6 +35,7 @@ test "hay, a coat and a stable cost what their buttons say" {
   tab = open_after([:show(8)])
   tab.click("Travel")
   expect tab.texts(css(".cost")) == ["120 fr", "300 fr", "20 fr", "160 fr", "140 fr"]
+  expect hint(tab, "Fill the cart") == "There’s room for 8 bales."
   tab.click("Fill the cart")
   tab.click("A raincoat")
   expect tab.is_disabled("A bale of hay") and tab.is_disabled("A raincoat")

@@ -219,7 +219,8 @@ fn likely_move(edit rng: Rng, model: Model) -> Move {
   :walk(if model.walked > 0 { model.to } else { ahead })
 }
 
-fn play_both(seed: Int) -> Journey {
+// Returns the finished journey, which the page's tests use too.
+pub fn play_both(seed: Int) -> Journey {
   var journey = Journey(seed)
   var model = Model { almanac: Almanac(seed) }
   var rng = random.stream(seed, 1)
