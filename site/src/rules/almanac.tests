@@ -7,5 +7,11 @@ expect Almanac(1) == Almanac(1) and Almanac(1) != Almanac(2)
 test "every journey begins in fine weather, among sober people" (seed: Int) {
   almanac = Almanac(seed)
   expect not [0, 1, 2].any(day => almanac.is_raining(day))
-  expect almanac.temper(:marseille) == :sober
+  expect almanac.temper(:marseille) == :sober and almanac.temper(:paris) == :sober
+}
+
+// A save holds only its seed. These figures were worked out apart from this program.
+test "a seed keeps its weather from one version to the next" {
+  expect Almanac(1827).rainy_days == [12, 13, 19, 20, 22, 39, 40, 41, 45, 49, 56]
+  expect List.filled_by(1000, seed => Int(Almanac(seed).rainy_days.size)).sum() == 14_753
 }
