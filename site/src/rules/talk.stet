@@ -196,7 +196,5 @@ pub proof fn taller_tales_excite_no_less(taller: [Rumor], modest: [Rumor], town:
     stir(taller, courier, town, hour) >= stir(modest, courier, town, hour)
   } by {
     prove strongest_pull(taller, courier, town, hour) >= strongest_pull(modest, courier, town, hour)
-    prove courier.loudness > 0
-      or strongest_pull(taller, courier, town, hour) <= strongest_pull(modest, courier, town, hour)
   }
 }
