@@ -68,6 +68,7 @@ pub fn Audience.showing(self, box_office: BoxOffice, price: Price) -> Showing {
   claim 0 <= result.crowd <= @town.residents - box_office.paid(@town)
   claim result.crowd == max(0, @willing(price) - box_office.paid(@town))
   claim 0 <= result.profit() and result.profit() * 20 <= result.crowd * price
+  claim if result.crowd > 0 { result.anger == @anger(price) }
   claim if @talk.expects == :plain { result.mood == :delighted and result.refunds == 0 }
 
   crowd = box_office.newcomers(@town, @willing(price))

@@ -205,7 +205,13 @@ pub fn Journey.play(edit self, move: Move) {
     @giraffe.place == old @giraffe.place
   }
 
-  claim move is :rest(_) or @giraffe.fatigue >= old @giraffe.fatigue
+  claim if succeeds and move is :rest(_) {
+    least_relief = if old @is_raining() { 0 } else { 1 }
+    @giraffe.fatigue <= max(0, old @giraffe.fatigue - least_relief)
+  } else {
+    @giraffe.fatigue >= old @giraffe.fatigue
+  }
+
   claim if move == :rest(:field) { succeeds == (old @ending is none and old @town() != :paris) }
 
   // The crowd that pays is the one drawn by the news that has arrived by that morning, and so is
