@@ -36,6 +36,14 @@ test "a tab that doesn't know that she's tired can't make her walk" {
   expect saved_game(tab) == tired and tab.is_disabled("To Gap")
 }
 
+test "an old verdict's tab can't throw away the journey that another tab has begun" {
+  tab = open_after(List.filled(56, :rest(:field)))
+  begun = Game { seed: 5, moves: [:show(8), :walk(:aix)] }
+  tab.store(:local, "game", json.encode(begun), is_heard: false)
+  tab.click("Land another giraffe")
+  expect saved_game(tab) == begun and figures(tab)[..2] == ["22 May", "700 fr"]
+}
+
 test "the verdict waits until the last day has been watched, and stays up during a replay" {
   tab = open_after(List.filled(55, :rest(:field)))
   tab.click("Travel")
