@@ -44,6 +44,42 @@ test "an old verdict's tab can't throw away the journey that another tab has beg
   expect saved_game(tab) == begun and figures(tab)[..2] == ["22 May", "700 fr"]
 }
 
+// Every button that's on offer, apart from the tabs' and the map's.
+fn buttons(tab: BrowserTab) -> List<Text> {
+  tab.texts(css(".move:not([disabled]) b, :is(header, figure, article) button:not([disabled])"))
+}
+
+test "no button changes a journey that its tab hasn't shown" {
+  set_time_limit(120s)
+  shopping: List<Move> = [:show(8), :buy_hay(1)]
+  (moves, page) = each(
+    (shopping, "Show her"),
+    (shopping, "Spread the word"),
+    (shopping, "Travel"),
+    (List.filled(56, Move.rest(:field)), "The verdict"),
+  )
+
+  // The other tab has gone on with this journey, or has begun another.
+  shown = Game { seed: 1827, moves }
+  unseen = each(
+    Game { seed: 1827, moves: shopping + [Move.buy_hay(1)] },
+    Game { seed: 5, moves: shopping },
+  )
+  tab = open_after(moves)
+  tab.click(page)
+  labels = buttons(tab).filter(label => label is not "How to play" | "Watch the journey again")
+  expect labels.size >= 2
+  for label in labels {
+    tab.store(:local, "game", json.encode(shown))
+    tab.click(page)
+    tab.store(:local, "game", json.encode(unseen), is_heard: false)
+    tab.click(label)
+    if tab.is_visible("Abandon it") { tab.click("Abandon it") }
+    expect (label, saved_game(tab)) == (label, unseen)
+    expect figures(tab)[..2] == ["21 May", "{unseen.latest().purse} fr"]
+  }
+}
+
 test "the verdict waits until the last day has been watched, and stays up during a replay" {
   tab = open_after(List.filled(55, :rest(:field)))
   tab.click("Travel")
