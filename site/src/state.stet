@@ -42,10 +42,21 @@ live final_verdict = @latest.ending.map(ending => judge(ending, @latest.purse))
 // The verdict is held back until the last day has been watched.
 pub live verdict_shown = if @is_time_passing and not @is_replaying { none } else { @final_verdict }
 
+// A tab can miss another's save, as when it's frozen. What the player chose was meant for the game
+// on the screen, so it's then dropped, and the page shows the saved game instead.
+fn change_game(make_change: pure fn(edit Game)) -> Bool {
+  shown = copy @saved.value
+  @saved.change(game => {
+    if game != shown { return false }
+    make_change(edit game)
+    true
+  })
+}
+
 pub fn play(move: Move) {
   if @is_time_passing { return }
   today = @day
-  @saved.change(game => game.play(move))
+  if not change_game(game => game.play(move)) { return }
   if @final_verdict is some(verdict) { record_score(verdict.score) }
   if @latest.day > today { run_clock(today) }
 }
@@ -74,7 +85,7 @@ pub fn catch_up() {
   @clock = none
 }
 
-pub fn take_back() { @saved.change(game => game.take_back()) }
+pub fn take_back() { _ = change_game(game => game.take_back()) }
 
 fn record_score(score: Int) { @record.change(best => best = max(best, score)) }
 
@@ -82,5 +93,6 @@ pub fn replay() { run_clock(0, is_replay: true) }
 
 pub fn start_again() {
   catch_up()
-  @saved.set(Game { seed: Random.below(1_000_000_000) })
+  new_seed = Random.below(1_000_000_000)
+  _ = change_game(game => game = Game { seed: new_seed })
 }

@@ -1,6 +1,6 @@
 import json
 import test_tabs { BrowserTab, css, wait }
-import ./helpers { figures, open_after }
+import ./helpers { figures, open_after, spend_time }
 
 with test_tabs
 
@@ -21,6 +21,9 @@ test "a tab that has missed another's showing can't charge the same people again
   tab = open_after([])
   tab.store(:local, "game", json.encode(Game { seed: 1827, moves: [:show(8)] }), is_heard: false)
   expect tab.texts(css("#forecast dd"))[1] == "1,750"
+  tab.click("Open the gates for a day")
+  wait(4s)
+  expect figures(tab)[..2] == ["21 May", "700 fr"] and tab.texts(css("#forecast dd"))[1] == "0"
   tab.click("Open the gates for a day")
   wait(4s)
   expect figures(tab)[..2] == ["22 May", "700 fr"]
@@ -77,6 +80,22 @@ test "no button changes a journey that its tab hasn't shown" {
     if tab.is_visible("Abandon it") { tab.click("Abandon it") }
     expect (label, saved_game(tab)) == (label, unseen)
     expect figures(tab)[..2] == ["21 May", "{unseen.latest().purse} fr"]
+  }
+}
+
+test "a game can be played and abandoned when its save is unreadable, or can't be written" {
+  tab = open_after([:show(8)])
+  if each(true, false) {
+    tab.store(:local, "game", "not a game")
+  } else {
+    tab.set_storage_full(true)
+  }
+
+  tab.click("Start over")
+  tab.click("Abandon it")
+  for date in ["21 May", "22 May"] {
+    spend_time(tab, "Open the gates for a day")
+    expect figures(tab)[..2] == [date, "700 fr"]
   }
 }
 
