@@ -85,3 +85,11 @@ test "the audience is described by today's weather, and by the tale that it has 
       + "1,750 have paid already, and won’t again.",
   ]
 }
+
+test "the fatigue that's forecast counts a day without hay" {
+  tab = open_after([:walk(:aix), :walk(:avignon)])
+  expect figures(tab)[2..4] == ["0 bales", "6"]
+  expect hint(tab, open_gates) == "So few will make no news. Fatigue +3."
+  spend_time(tab, open_gates)
+  expect figures(tab)[3] == "9"
+}
