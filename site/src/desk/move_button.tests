@@ -1,0 +1,55 @@
+// What the buttons promise is compared with what their moves do, all through random journeys.
+import json
+import test_tabs { BrowserTab }
+import ../helpers { hint, open_after }
+import ../rules/box_office { Price }
+import ../rules/game { Game }
+import ../rules/giraffe { Lodging }
+import ../rules/journey { Journey }
+import ../rules/model
+import ../rules/towns { Town }
+
+with test_tabs
+
+// Puts the page at each morning of a few journeys on which she has just come to a town.
+fn on_each_arrival(check: fn(BrowserTab, Journey, Town)) {
+  tab = open_after([])
+  for seed in 0..4 {
+    var game = Game { seed }
+    for entry in model.play_both(seed).journal {
+      game.moves.push(entry.move)
+      journey = game.latest()
+      town = journey.town() else continue
+      if entry.move is not :walk(_) or not journey.allows(:rest(:field)) { continue }
+      tab.store(:local, "game", json.encode(game))
+      check(tab, journey, town)
+    }
+  }
+}
+
+fn fatigue_after(take journey: Journey, move: Move) -> Int {
+  journey.play(move)
+  journey.giraffe.fatigue
+}
+
+test "a showing and each rest leave her as tired as their buttons say" {
+  set_time_limit(120s)
+  var bales_seen = Set<Int>()
+  on_each_arrival((tab, journey, town) => {
+    before = journey.giraffe.fatigue
+    price = Price(town.top_price / 2)
+    if journey.showing(town, price).crowd > 0 {
+      bales_seen.add(journey.giraffe.hay)
+      (_, promised) = hint(tab, "Open the gates for a day").cut_text("Fatigue ")
+      expect promised == "+{fatigue_after(journey, :show(price)) - before}."
+    }
+
+    tab.click("Travel")
+    for lodging in Lodging.all.filter(other => journey.allows(:rest(other))) {
+      expect hint(tab, lodging.label)
+        == "Fatigue {before} → {fatigue_after(journey, :rest(lodging))}"
+    }
+  })
+
+  expect bales_seen.has(0) and bales_seen.has(1)
+}
