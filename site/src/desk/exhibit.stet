@@ -76,7 +76,9 @@ fn consequence(showing: Showing) -> Text {
     aftermath(showing.mood)
   }
 
-  "{refunds}{news} Fatigue +{showing.mood.strain}."
+  var posed = copy state.journey.giraffe
+  posed.pose(showing.mood.strain)
+  "{refunds}{news} Fatigue +{posed.fatigue - state.journey.giraffe.fatigue}."
 }
 
 table aftermath(mood: Mood) -> Str {

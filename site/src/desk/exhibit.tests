@@ -36,8 +36,10 @@ test "a riot is forecast, with what it will cost" {
   // The crew's 31%, the admirers' 4% and the handbills' 32% interest 4,550. Half would pay, and 875
   // already have.
   expect tab.texts(css("#forecast dd")) == ["8 sous", "1,400", "Rioting", "336 fr"]
+
+  // The riot tires her by 4, and the empty cart by 2 more.
   expect hint(tab, open_gates)
-    == "They’ll take 224 fr back. Half of France will hear of it. Fatigue +4."
+    == "They’ll take 224 fr back. Half of France will hear of it. Fatigue +6."
 
   // Up to 7 sous they'd only be angry, and from 13 nobody new would come.
   expect tab.count(css("rect.mood-angry")) == 7 and tab.count(css("rect.mood-rioting")) == 5
@@ -62,7 +64,7 @@ test "the chart shows what's kept after refunds, and a bar picks its price" {
   tab.click(css(".booth rect:nth-of-type(6)"))
   expect tab.texts(css("#forecast dd")) == ["6 sous", "1,968", "Angry", "502 fr"]
   expect hint(tab, open_gates)
-    == "They’ll take 88 fr back. Angry letters will go ahead of you. Fatigue +2."
+    == "They’ll take 88 fr back. Angry letters will go ahead of you. Fatigue +4."
 }
 
 test "the page says whether a crowd is large enough to make news" {
