@@ -31,6 +31,15 @@ test "she stops where the page said that she would, and goes on after a rest" {
   expect hint(tab, "To Gap") == "1 day, steep. Not enough hay!"
 }
 
+test "the warning about hay counts the rest that she'll need on the way" {
+  tab = open_after([:show(8), :buy_hay(2), :walk(:aix)])
+  tab.click("Travel")
+  expect figures(tab)[2] == "3 bales"
+  expect hint(tab, "To Gap") == "3 days, steep. She’ll tire after 2. Not enough hay!"
+  tab.click("A bale of hay")
+  expect hint(tab, "To Gap") == "3 days, steep. She’ll tire after 2."
+}
+
 test "hay, a coat and a stable cost what their buttons say" {
   tab = open_after([:show(8)])
   tab.click("Travel")
