@@ -53,3 +53,34 @@ test "a showing and each rest leave her as tired as their buttons say" {
 
   expect bales_seen.has(0) and bales_seen.has(1)
 }
+
+// Takes her there, resting only when she must, and gives the journey on each morning of the way.
+fn mornings_to(take journey: Journey, to: Town) -> List<Journey> {
+  var mornings = List<Journey>()
+  while journey.ending is none and journey.town() != to {
+    mornings.push(journey)
+    journey.play(if journey.allows(:walk(to)) { :walk(to) } else { :rest(:field) })
+  }
+
+  mornings
+}
+
+test "a road's button warns just when she'd tire or go hungry on it" {
+  set_time_limit(120s)
+  var warnings_seen = Set<(Bool, Bool)>()
+  on_each_arrival((tab, journey, _) => {
+    tab.click("Travel")
+    for to in Town.all.filter(other => journey.allows(:walk(other))) {
+      said = hint(tab, "To {to.label}")
+      mornings = mornings_to(journey, to)
+      tires_after = mornings.find_where(morning => morning.giraffe.is_tired())
+      goes_hungry = mornings.any(morning => morning.giraffe.hay == 0)
+      expect (said, said.contains("Not enough hay!")) == (said, goes_hungry)
+      expect said.contains("tire") == (tires_after is not none)
+      if tires_after is some(stages) { expect said.contains("She’ll tire after {stages}.") }
+      warnings_seen.add((tires_after is not none, goes_hungry))
+    }
+  })
+
+  expect warnings_seen.size == 4
+}
