@@ -52,7 +52,7 @@ fn road_hint(to: Town, road: roads.Road) -> Text {
     hint += " She’ll tire after {stages}."
   }
 
-  if journey.giraffe.hay < road.stages - walked { hint += " Not enough hay!" }
+  if outlook.goes_hungry(journey, to) { hint += " Not enough hay!" }
   hint
 }
 

@@ -16,6 +16,18 @@ pub fn stages_before_tiring(take journey: Journey, to: Town) -> Int? {
   stages
 }
 
+// Whether her hay would run out on the road to a town. She eats on the days that she rests, too.
+pub fn goes_hungry(take journey: Journey, to: Town) -> Bool {
+  while journey.town() != to {
+    has_hay = journey.giraffe.hay > 0
+    journey.play(if journey.giraffe.is_tired() { :rest(:field) } else { :walk(to) })
+      catch _ { return false }
+    if not has_hay { return true }
+  }
+
+  false
+}
+
 // The roads to a town, each with the stages of it that she has yet to walk.
 fn way_to(journey: Journey, town: Town) -> List<(Road, Int)> {
   var way = List<(Road, Int)>()
