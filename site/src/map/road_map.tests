@@ -131,3 +131,10 @@ test "a card explains each temper" {
   expect seen.has("Credulous: they’re slow to anger.")
   expect seen.has("Quarrelsome: they’re quick to anger.")
 }
+
+test "a card gives no date for her coming once the journey is over" {
+  tab = open_after(List.filled(56, :rest(:field)))
+  expect tab.texts(css("#prospects h2")) == ["Avignon"] and tab.count(css(".arrival")) == 0
+  tab.click("Look at Marseille")
+  expect tab.texts(css("text.arrival")) == ["She’s here"]
+}
