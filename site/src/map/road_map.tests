@@ -1,7 +1,12 @@
+import json
 import test_tabs { css, wait }
 import ../helpers { lying_to_marseille, open_after, spend_time }
-import ../rules/journey { Move }
+import ../rules/game { Game }
+import ../rules/journey { Journey, Move }
+import ../rules/model
+import ../rules/outlook
 import ../rules/publicity { Commission }
+import ../rules/roads
 import ../rules/towns { Town }
 
 with test_tabs
@@ -137,4 +142,45 @@ test "a card gives no date for her coming once the journey is over" {
   expect tab.texts(css("#prospects h2")) == ["Avignon"] and tab.count(css(".arrival")) == 0
   tab.click("Look at Marseille")
   expect tab.texts(css("text.arrival")) == ["She’s here"]
+}
+
+// Tries to take her there by the rules. Running out of time on the way doesn't count against it,
+// since a late date is how the card warns of that.
+fn could_set_out_for(take journey: Journey, town: Town) -> Bool {
+  while journey.town() != town {
+    next = match journey.giraffe.place {
+      :in_town(here) => roads.route(here, town)[0].to
+      :on_road(_, to, _) => to
+    }
+
+    journey.play(if journey.allows(:walk(next)) { :walk(next) } else { :rest(:field) }) catch _ {
+      return false
+    }
+
+    if journey.ending == :too_late { break }
+  }
+
+  true
+}
+
+test "on a journey's last days, a card marks her coming to just the towns that she can go to" {
+  set_time_limit(120s)
+  tab = open_after([])
+  var seen = Set<(Bool, Bool)>()
+  for seed in 0..4 {
+    moves = model.play_both(seed).journal.map(entry => entry.move)
+    for count in moves.size - 4..=moves.size {
+      game = Game { seed, moves: moves[..count] }
+      journey = game.latest()
+      tab.store(:local, "game", json.encode(game))
+      for town in Town.all.filter(other => outlook.stages_to(journey, other) <= 4) {
+        tab.press_in("Look at {town.label}", "enter")
+        is_marked = tab.count(css("text.arrival")) == 1
+        expect (town, is_marked) == (town, could_set_out_for(journey, town))
+        seen.add((journey.ending is none, is_marked))
+      }
+    }
+  }
+
+  expect seen.size == 4
 }
