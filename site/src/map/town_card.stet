@@ -63,7 +63,9 @@ view ExcitementChart(town: Town) {
     <path class="grid" d="M0 20h252M0 50h252M0 80h252"/>
     if @drafted is some(days) { <g class="drafted"><Bars days={days}/></g> }
     <g class="sent"><Bars days={@sent}/></g>
-    if arrival < today + chart_days { <ArrivalMark day={arrival}/> }
+    if outlook.can_go_to(state.journey, town) and arrival < today + chart_days {
+      <ArrivalMark day={arrival}/>
+    }
     if @is_quiet {
       <text class="quiet" x="126" y="69" text-anchor="middle">"No excitement is on its way."</text>
     }

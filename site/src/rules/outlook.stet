@@ -20,8 +20,10 @@ pub fn stages_before_tiring(take journey: Journey, to: Town) -> Int? {
 pub fn goes_hungry(take journey: Journey, to: Town) -> Bool {
   while journey.town() != to {
     has_hay = journey.giraffe.hay > 0
-    journey.play(if journey.giraffe.is_tired() { :rest(:field) } else { :walk(to) })
-      catch _ { return false }
+    journey.play(if journey.giraffe.is_tired() { :rest(:field) } else { :walk(to) }) catch _ {
+      return false
+    }
+
     if not has_hay { return true }
   }
 
@@ -48,6 +50,12 @@ fn way_to(journey: Journey, town: Town) -> List<(Road, Int)> {
 
 pub fn stages_to(journey: Journey, town: Town) -> Int {
   way_to(journey, town).sum(((_, stages)) => stages)
+}
+
+// She goes nowhere once the journey has ended, and nowhere past Paris.
+pub fn can_go_to(journey: Journey, town: Town) -> Bool {
+  if journey.ending is not none { return journey.town() == town }
+  town == :paris or journey.giraffe.place is not :in_town(:paris) | :on_road(_, :paris, _)
 }
 
 // The day on which she'd arrive if she left now. It's an estimate, which supposes that she's kept
