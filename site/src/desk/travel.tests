@@ -72,6 +72,12 @@ test "the forecast shows the wet days, and the page warns of being late" {
   expect tab.is_visible("Paris is 18 stages away. At her usual pace she’ll be 1 day late!")
 }
 
+test "the date for Paris doesn't count rain that isn't shown yet" {
+  tab = open_after([])
+  tab.click("Travel")
+  expect tab.is_visible("Paris is 18 stages away. At her usual pace she’d be there about 24 June.")
+}
+
 test "a wet field does her less good until she has a coat, which then wears" {
   tab = open_after(
     [Move.show(8)]

@@ -1,6 +1,6 @@
 import json
 import test_tabs { css, wait }
-import ../helpers { lying_to_marseille, open_after, spend_time }
+import ../helpers { figures, lying_to_marseille, open_after, spend_time }
 import ../rules/game { Game }
 import ../rules/journey { Journey, Move }
 import ../rules/model
@@ -67,6 +67,44 @@ test "a town's card counts who has paid, and marks the day that she'd come" {
 
   // That's the middle of tomorrow's bar.
   expect tab.attribute(css("path.arrival"), "d") == "M21 4V80"
+}
+
+test "a card's date counts the hay in the cart" {
+  tab = open_after([:show(8), :walk(:aix)])
+  expect figures(tab)[..4] == ["22 May", "700 fr", "1 bale", "3"]
+  tab.click("Look at Gap")
+  tab.click("Travel")
+  expect tab.texts(css("text.arrival")) == ["She’d come about 27 May"]
+  tab.click("Fill the cart")
+  expect tab.texts(css("text.arrival")) == ["She’d come about 26 May"]
+  tab.click("Take it back")
+  expect tab.texts(css("text.arrival")) == ["She’d come about 27 May"]
+  for label in ["To Gap", "Open field", "Open field", "To Gap"] { spend_time(tab, label) }
+  expect figures(tab)[0] == "27 May"
+    and tab.is_visible("She has reached Gap. She’s tired, and has folded her legs.")
+}
+
+test "a card's date counts the rain that's shown, and her coat" {
+  tab = open_after(
+    [Move.show(8), :buy_hay(8), :walk(:aix), :walk(:avignon)]
+      + List.filled(8, Move.rest(:field))
+      + [Move.buy_hay(10)]
+  )
+  expect (figures(tab)[0], figures(tab)[3]) == ("1 June", "0")
+  tab.click("Look at Valence")
+  tab.click("Travel")
+  expect tab.texts(css("text.arrival")) == ["She’d come about 5 June"]
+  if each(true, false) {
+    tab.click("A raincoat")
+    expect tab.texts(css("text.arrival")) == ["She’d come about 4 June"]
+    spend_time(tab, "To Valence")
+    expect figures(tab)[0] == "4 June"
+  } else {
+    for label in ["To Valence", "Open field", "To Valence"] { spend_time(tab, label) }
+    expect figures(tab)[0] == "5 June"
+  }
+
+  expect tab.is_visible("She has reached Valence.")
 }
 
 test "the procession moves along the road during a day" {
