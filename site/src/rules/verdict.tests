@@ -96,7 +96,7 @@ test "any journey can be won" (seed: Int) { expect finds_a_win(seed) }
 
 // Of the billion seeds that the page draws from, these are all that have 44 wet days or more. A
 // usual journey has 15.
-const wettest_seeds = [
+pub const wettest_seeds = [
   30291034, 44278721, 51321989, 52519045, 92815744, 96019761, 109336036, 141905924, 149692051,
   151160561, 190504662, 193182070, 222661619, 234025753, 261145616, 276561898, 296282588, 312598945,
   355591076, 379709507, 386052479, 401341471, 401393884, 405568039, 448782629, 459090331, 460312465,
