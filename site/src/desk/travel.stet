@@ -9,8 +9,6 @@ import ../state
 import ../words
 import ./move_button { MoveButton }
 
-const forecast_days = 7
-
 pub view Travel() {
   <Weather/>
   <div class="choices">
@@ -25,7 +23,7 @@ view Weather() {
   today = state.journey.day
 
   <ol class="weather" aria-label="The weather ahead">
-    for day in today..today + forecast_days {
+    for day in today..today + almanac.forecast_days {
       is_raining = state.journey.almanac.is_raining(day)
       <li class.rain={is_raining}>
         <span role="img" aria-label={if is_raining { "Rain" } else { "Fine" }}>

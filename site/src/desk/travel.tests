@@ -61,10 +61,13 @@ test "a double click spends one day, and a reload in the middle of it loses noth
 }
 
 test "the forecast shows the wet days, and the page warns of being late" {
-  tab = open_after(List.filled(17, :rest(:field)))
+  tab = open_after([Move.show(8)] + List.filled(16, Move.rest(:field)))
   tab.click("Travel")
   expect tab.texts(css(".weather .rain")) == ["8 June", "9 June", "11 June"]
   expect tab.count(css(".rain [aria-label=Rain]")) == 3 and tab.count(css("[aria-label=Fine]")) == 4
+  expect tab.is_visible("Paris is 18 stages away. At her usual pace she’d be there about 13 July.")
+  tab.click("Fill the cart")
+  tab.click("A raincoat")
   expect tab.is_visible("Paris is 18 stages away. At her usual pace she’d be there about 11 July.")
   for _ in 0..4 { spend_time(tab, "Open field") }
   expect tab.is_visible("Paris is 18 stages away. At her usual pace she’d be there about 15 July.")

@@ -35,6 +35,14 @@ pub fn Almanac.new(seed: Int) -> Almanac {
 
 pub fn Almanac.is_raining(self, day: Int) -> Bool { @rainy_days.has(day) }
 
+// The page shows the weather for this many days, beginning with today.
+pub const forecast_days = 7
+
+// What's known of the weather today. The days that aren't shown yet count as dry.
+pub fn Almanac.as_shown(self, today: Int) -> Almanac {
+  Almanac { ..self, rainy_days: @rainy_days.filter(day => day < today + forecast_days) }
+}
+
 // Every journey passes through the port and the capital, so luck has no say there.
 pub fn Almanac.temper(self, town: Town) -> Temper {
   if town is :marseille | :paris { :sober } else { @tempers[Int(town)] }

@@ -29,7 +29,7 @@ pub table Lodging | label: Str   | cost: Int | relief: Int {
 
 pub Lodging is Json
 
-pub fn effort(road: roads.Road) -> Int {
+fn effort(road: roads.Road) -> Int {
   if road.is_steep { 3 } else { 2 }
 }
 

@@ -1,7 +1,8 @@
 // What the page tells a player about the days ahead.
-import ./giraffe { Lodging, effort, tired_at }
+import ./crowd { Mood }
+import ./giraffe { Giraffe }
 import ./journey { Journey }
-import ./roads { Road }
+import ./roads
 import ./towns { Town }
 
 // How many stages she'd walk toward a town before refusing, or none if she'd get there.
@@ -30,19 +31,19 @@ pub fn goes_hungry(take journey: Journey, to: Town) -> Bool {
   false
 }
 
-// The roads to a town, each with the stages of it that she has yet to walk.
-fn way_to(journey: Journey, town: Town) -> List<(Road, Int)> {
-  var way = List<(Road, Int)>()
+// The towns that she'd come to on the way to one, each with the stages that it's on from the last.
+fn way_to(journey: Journey, town: Town) -> List<(Town, Int)> {
+  var way = List<(Town, Int)>()
   start = match journey.giraffe.place {
     :in_town(here) => here
     :on_road(from, to, walked) => {
-      if roads.between(from, to) is some(road) { way.push((road, road.stages - walked)) }
+      if roads.between(from, to) is some(road) { way.push((to, road.stages - walked)) }
       to
     }
   }
 
   for hop in roads.route(start, town) {
-    if roads.between(hop.from, hop.to) is some(road) { way.push((road, road.stages)) }
+    if roads.between(hop.from, hop.to) is some(road) { way.push((hop.to, road.stages)) }
   }
 
   way
@@ -58,15 +59,34 @@ pub fn can_go_to(journey: Journey, town: Town) -> Bool {
   town == :paris or journey.giraffe.place is not :in_town(:paris) | :on_road(_, :paris, _)
 }
 
-// The day on which she'd arrive if she left now. It's an estimate, which supposes that she's kept
-// fed and dry, rests in a field when she's tired, and is shown once in each town on the way.
+fn keep_fed(edit animal: Giraffe) {
+  if animal.hay == 0 { animal.load_hay(1) }
+}
+
+// The day on which she'd arrive if she left now, bought nothing, rested in a field when tired, and
+// were shown once to a calm crowd in each town on the way. From the next town on, she counts as
+// fed. This moves the giraffe alone, since a date can be past the deadline at which a journey ends.
 pub fn likely_arrival(journey: Journey, town: Town) -> Int {
-  var day = journey.day, fatigue = Int(journey.giraffe.fatigue)
-  for i, (road, stages) in way_to(journey, town) {
-    if i > 0 { (day, fatigue) = (day + 1, fatigue + 1) }
-    for _ in 0..stages {
-      while fatigue >= tired_at { (day, fatigue) = (day + 1, fatigue - Lodging.field.relief) }
-      (day, fatigue) = (day + 1, fatigue + effort(road))
+  weather = journey.foreseen().almanac
+  var day = journey.day, animal = copy journey.giraffe
+  for i, (stop, _) in way_to(journey, town) {
+    if i > 0 {
+      keep_fed(edit animal)
+      animal.pose(Mood.delighted.strain)
+      day += 1
+    }
+
+    while animal.place != :in_town(stop) {
+      if i > 0 { keep_fed(edit animal) }
+      if animal.road_to(stop) is none { panic("her way follows the roads") }
+      is_raining = weather.is_raining(day)
+      if animal.is_tired() {
+        animal.rest(:field, is_raining)
+      } else {
+        animal.walk(stop, is_raining)
+      }
+
+      day += 1
     }
   }
 
