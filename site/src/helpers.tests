@@ -12,15 +12,19 @@ pub const lying_to_marseille: List<Move> = [
   :rest(:field),
 ]
 
-// Opens the page on a game in which these moves have been made.
-pub fn open_after(moves: [Move]) -> BrowserTab {
-  var game = Game { seed: 1827 }
-  for move in moves { game.play(move) }
+pub fn open_save(text: Str) -> BrowserTab {
   tab = open_blank_tab()
-  tab.store(:local, "game", json.encode(game))
+  tab.store(:local, "game", text)
   tab.set_frame_rate(10)
   tab.visit("/")
   tab
+}
+
+// Opens the page on a game in which these moves have been made.
+pub fn open_after(moves: [Move], seed: Int = 1827) -> BrowserTab {
+  var game = Game { seed }
+  for move in moves { game.play(move) }
+  open_save(json.encode(game))
 }
 
 // Presses a button, and waits for as long as the longest walk takes.

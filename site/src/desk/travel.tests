@@ -40,6 +40,24 @@ test "the warning about hay counts the rest that she'll need on the way" {
   expect hint(tab, "To Gap") == "3 days, steep. She’ll tire after 2."
 }
 
+test "the warning about hay doesn't count rain that isn't shown yet" {
+  to_chalon: List<Move> = [
+    :show(8), :buy_hay(3), :walk(:aix), :buy_hay(1), :walk(:avignon), :buy_hay(2), :walk(:valence),
+    :rest(:field), :walk(:valence), :rest(:field), :walk(:valence), :buy_hay(5), :walk(:lyon),
+    :rest(:field), :walk(:lyon), :buy_hay(4), :rest(:field), :walk(:chalon), :rest(:field),
+    :walk(:chalon), :buy_hay(8),
+  ]
+
+  // The shown rain makes the road take nine days. More will come on 14 June, and make it ten.
+  tab = open_after(to_chalon, seed: 15)
+  tab.click("Travel")
+  expect figures(tab)[2..4] == ["8 bales", "7"]
+  expect tab.texts(css(".weather li")).last() == "13 June"
+  expect hint(tab, "To Auxerre") == "4 days, steep. She’ll tire after 1. Not enough hay!"
+  tab.click("A bale of hay")
+  expect hint(tab, "To Auxerre") == "4 days, steep. She’ll tire after 1."
+}
+
 test "hay, a coat and a stable cost what their buttons say" {
   tab = open_after([:show(8)])
   tab.click("Travel")
