@@ -102,7 +102,14 @@ pub fn Journey.town(self) -> Town? { @giraffe.place.town() }
 pub fn Journey.is_raining(self) -> Bool { @almanac.is_raining(@day) }
 
 // The journey as the player can foresee it, with no rain after the days that are shown.
-pub fn Journey.foreseen(self) -> Journey { Journey { ..self, almanac: @almanac.as_shown(@day) } }
+pub fn Journey.foreseen(self) -> Journey {
+  claim identical(result, Journey { ..self, almanac: result.almanac })
+  claim every day: Int {
+    result.almanac.is_raining(day) == (day < @day + 7 and @almanac.is_raining(day))
+  }
+
+  Journey { ..self, almanac: @almanac.as_shown(@day) }
+}
 
 // Paris and a town at the first hour of today. talk.stet proves that these depend only on the news
 // that has arrived by then.

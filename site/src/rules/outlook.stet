@@ -105,3 +105,12 @@ pub fn next_city(journey: Journey) -> Town {
 
   ahead.min_by(town => (stages_to(journey, town), town.y)) else :paris
 }
+
+// Two journeys that differ only in weather that isn't shown yet get the same forecasts.
+pub proof fn no_forecast_gives_away_the_weather(one: Journey, other: Journey, town: Town) {
+  require identical(one.foreseen(), other.foreseen())
+
+  claim likely_arrival(one, town) == likely_arrival(other, town)
+  claim stages_before_tiring(one, town) == stages_before_tiring(other, town)
+  claim goes_hungry(one, town) == goes_hungry(other, town)
+}
