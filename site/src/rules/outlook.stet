@@ -1,4 +1,4 @@
-// What the page tells a player about the days ahead.
+// What the page tells a player about the days ahead. None of it counts rain that isn't shown yet.
 import ./crowd { Mood }
 import ./giraffe { Giraffe }
 import ./journey { Journey }
@@ -6,11 +6,11 @@ import ./roads
 import ./towns { Town }
 
 // How many stages she'd walk toward a town before refusing, or none if she'd get there.
-pub fn stages_before_tiring(take journey: Journey, to: Town) -> Int? {
-  var stages = 0
-  while not journey.giraffe.is_tired() {
-    journey.play(:walk(to)) catch _ { return none }
-    if journey.town() == to { return none }
+pub fn stages_before_tiring(journey: Journey, to: Town) -> Int? {
+  var ahead = journey.foreseen(), stages = 0
+  while not ahead.giraffe.is_tired() {
+    ahead.play(:walk(to)) catch _ { return none }
+    if ahead.town() == to { return none }
     stages += 1
   }
 
@@ -18,10 +18,11 @@ pub fn stages_before_tiring(take journey: Journey, to: Town) -> Int? {
 }
 
 // Whether her hay would run out on the road to a town. She eats on the days that she rests, too.
-pub fn goes_hungry(take journey: Journey, to: Town) -> Bool {
-  while journey.town() != to {
-    has_hay = journey.giraffe.hay > 0
-    journey.play(if journey.giraffe.is_tired() { :rest(:field) } else { :walk(to) }) catch _ {
+pub fn goes_hungry(journey: Journey, to: Town) -> Bool {
+  var ahead = journey.foreseen()
+  while ahead.town() != to {
+    has_hay = ahead.giraffe.hay > 0
+    ahead.play(if ahead.giraffe.is_tired() { :rest(:field) } else { :walk(to) }) catch _ {
       return false
     }
 
