@@ -24,6 +24,20 @@ test "a peddler's cost and effect are shown before he's sent" {
   expect tab.texts(css("#effect")) == ["Gap hears on 23 May, and is keenest about 27 May."]
 }
 
+test "a town is keenest on the rumor's strongest morning, or on the earlier of two" {
+  (carrier, town, date) = each(
+    ("Peddler", "Aix", "25 May"),
+    ("Peddler", "Arles", "25 May"),
+    ("Peddler", "Avignon", "26 May"),
+    ("Handbills", "Arles", "25 May"),
+    ("Handbills", "Aix", "24 May"),
+  )
+
+  tab = open_after([])
+  for choice in ["Spread the word", carrier, "Look at {town}"] { tab.click(choice) }
+  expect tab.has_text(css("#effect"), "and is keenest about {date}.")
+}
+
 test "a double click sends one rumor" {
   tab = open_after([:show(8)])
   tab.click("Spread the word")
