@@ -105,9 +105,9 @@ fn reach(carrier: Carrier) -> Text {
 }
 
 fn timing(rumor: Rumor, town: Town) -> Text {
-  heard = (rumor.arrival(town) else return "This won’t reach {town.label}.") / hours_per_day
-  peak = heard + talk.days_building
-  "{town.label} hears on {almanac.date(heard)}, and is keenest about {almanac.date(peak)}."
+  hour = rumor.arrival(town) else return "This won’t reach {town.label}."
+  (heard, keenest) = (hour / hours_per_day, talk.keenest_day(hour))
+  "{town.label} hears on {almanac.date(heard)}, and is keenest about {almanac.date(keenest)}."
 }
 
 fn gain(rumor: Rumor, town: Town) -> Text {

@@ -30,6 +30,19 @@ fn force(rumor: Rumor, town: Town, hour: Int) -> Percent {
   swell(rumor.age_in(town, hour) else return 0)
 }
 
+// The morning on which news that arrives at this hour is strongest.
+pub fn keenest_day(heard: Int) -> Int {
+  // Its age on other mornings differs by whole days. None is stronger, and no earlier one is equal.
+  spec best = result * 24 - heard
+  claim every age: Int {
+    if (age - best) % 24 == 0 {
+      swell(age) < swell(best) or (age >= best and swell(age) == swell(best))
+    }
+  }
+
+  heard.floor_div(hours_per_day) + days_building
+}
+
 // Two peddlers are no louder than one, so only a courier's most stirring report counts.
 fn stir(rumors: [Rumor], courier: Courier, town: Town, hour: Int) -> Int {
   claim if has_heard_nothing(rumors, town, hour) { result == 0 }
