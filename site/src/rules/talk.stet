@@ -40,7 +40,10 @@ pub fn keenest_day(heard: Int) -> Int {
     }
   }
 
-  heard.floor_div(hours_per_day) + days_building
+  // It peaks during this day, so the crowds are best on its morning or on the next.
+  day = heard.floor_div(hours_per_day) + days_building
+  age_then = peak_age - heard.floor_mod(hours_per_day)
+  if swell(age_then + hours_per_day) > swell(age_then) { day + 1 } else { day }
 }
 
 // Two peddlers are no louder than one, so only a courier's most stirring report counts.
