@@ -41,3 +41,7 @@ pub fn figures(tab: BrowserTab) -> List<Text> {
 pub fn hint(tab: BrowserTab, label: Str) -> Text {
   tab.texts(css("[aria-label='{label}'] small")).join("")
 }
+
+pub fn paris_warnings(tab: BrowserTab) -> List<Text> {
+  tab.texts(css(".panel strong")).filter(text => text.contains("Paris"))
+}

@@ -1,7 +1,11 @@
 import test_tabs { css }
-import ../helpers { figures, hint, lying_to_marseille, open_after, spend_time }
+import ../helpers { figures, hint, lying_to_marseille, open_after, paris_warnings, spend_time }
+import ../rules/game { Game }
+import ../rules/giraffe { Bales }
 import ../rules/journey { Move }
 import ../rules/publicity { Commission }
+import ../rules/roads
+import ../rules/rumor { Tale }
 
 with test_tabs
 
@@ -94,4 +98,51 @@ test "the fatigue that's forecast counts a day without hay" {
   expect hint(tab, open_gates) == "So few will make no news. Fatigue +3."
   spend_time(tab, open_gates)
   expect figures(tab)[3] == "9"
+}
+
+// She has come quietly, and has rested while a peddler told this tale in Fontainebleau alone.
+fn at_fontainebleau(tale: Tale) -> List<Move> {
+  var game = Game { seed: 1827, moves: [:show(8)] }
+  for hop in roads.route(:marseille, :fontainebleau) {
+    if hop.from.hay_price <= 12 { game.play(:buy_hay(Bales(10 - game.latest().giraffe.hay))) }
+    while game.latest().town() != hop.to {
+      game.play(if game.latest().giraffe.is_tired() { :rest(:field) } else { :walk(hop.to) })
+    }
+  }
+
+  game.play(:hire(Commission { medium: :peddler(:fontainebleau), tale }))
+  for _ in 0..4 { game.play(:rest(:field)) }
+  game.play(:buy_hay(Bales(10 - game.latest().giraffe.hay)))
+  game.moves
+}
+
+test "a showing warns of what its news will cost in Paris, and it costs that" {
+  (tale, price, mood, points, astonishment) = each(
+    (Tale.monstrous, "20", "Rioting", 26, "74%"),
+    (Tale.monstrous, "10", "Angry", 16, "84%"),
+    (Tale.plain, "10", "Delighted", 2, "98%"),
+  )
+
+  tab = open_after(at_fontainebleau(tale))
+  expect figures(tab)[2..] == ["10 bales", "0", "100%"]
+  tab.type("Admission", price)
+  expect tab.texts(css("#forecast dd"))[2] == mood
+  expect paris_warnings(tab) == ["Paris will lose about {points} points of astonishment."]
+  spend_time(tab, open_gates)
+  tab.click("Travel")
+  spend_time(tab, "To Paris")
+  expect figures(tab)[4] == astonishment and paris_warnings(tab) == []
+}
+
+test "the warning about Paris goes when the price leaves the crowd doubtful or small" {
+  tab = open_after(at_fontainebleau(:monstrous))
+  for (price, crowd, warnings) in [("1", "1,480", 0), ("27", "313", 1), ("28", "269", 0)] {
+    tab.type("Admission", price)
+    expect (tab.texts(css("#forecast dd"))[1], paris_warnings(tab).size) == (crowd, warnings)
+  }
+}
+
+test "a riot far from Paris says how far it will be heard, and no more" {
+  tab = open_after(lying_to_marseille)
+  expect hint(tab, open_gates).contains("10 stages") and paris_warnings(tab) == []
 }
