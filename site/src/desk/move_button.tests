@@ -1,20 +1,23 @@
 // What the buttons promise is compared with what their moves do, all through random journeys.
 import json
 import test_tabs { BrowserTab }
-import ../helpers { hint, open_after }
+import ../helpers { hint, open_after, paris_warnings }
 import ../rules/box_office { Price }
 import ../rules/game { Game }
 import ../rules/giraffe { Lodging }
 import ../rules/journey { Journey }
 import ../rules/model
+import ../rules/outlook { plain_arrival }
+import ../rules/rumor { Courier }
+import ../rules/talk
 import ../rules/towns { Town }
 
 with test_tabs
 
 // Puts the page at each morning of a few journeys on which she has just come to a town.
-fn on_each_arrival(check: fn(BrowserTab, Journey, Town)) {
+fn on_each_arrival(check: fn(BrowserTab, Journey, Town), journeys: Int = 4) {
   tab = open_after([])
-  for seed in 0..4 {
+  for seed in 0..journeys {
     var game = Game { seed }
     for entry in model.play_both(seed).journal {
       game.moves.push(entry.move)
@@ -83,4 +86,34 @@ test "a road's button warns just when she'd tire or go hungry on it" {
   })
 
   expect warnings_seen.size == 4
+}
+
+table reach_of(courier: Courier) -> Int {
+  :admirers  => 3
+  :grumblers => 6
+  else       => 10
+}
+
+test "at any price, a showing says how far its news goes and what it will have cost in Paris" {
+  set_time_limit(120s)
+  var seen = Set<(Courier, Bool)>()
+  on_each_arrival((tab, journey, town) => {
+    for price in [2, town.top_price / 2, town.top_price * 2 / 3] {
+      var shown = journey.foreseen()
+      shown.play(:show(Price(price)))
+      news = shown.rumors[journey.rumors.size..]
+      loss = 100 - talk.astonishment(news, plain_arrival(shown, :paris) * 24)
+      points = min(loss, journey.astonishment())
+
+      tab.type("Admission", "{price}")
+      said = hint(tab, "Open the gates for a day")
+      expect [3, 6, 10].filter(reach => said.contains(" {reach} stages"))
+        == news.map(rumor => reach_of(rumor.courier))
+      expect paris_warnings(tab)
+        == if loss == 0 { [] } else { ["Paris will lose about {points} points of astonishment."] }
+      for rumor in news { seen.add((rumor.courier, loss > 0)) }
+    }
+  }, journeys: 11)
+
+  expect seen.size == 6
 }

@@ -58,7 +58,7 @@ test "she comes to her next town on its date, if that's at most a week off" (see
 }
 
 // The estimate written again from README.md's words, with its own figures.
-fn plain_arrival(journey: Journey, town: Town) -> Int {
+pub fn plain_arrival(journey: Journey, town: Town) -> Int {
   (from, next, walked) = match journey.giraffe.place {
     :in_town(here) => (here, roads.route(here, town).first()?.to else return journey.day, 0)
     :on_road(start, end, stages) => (start, end, stages)
