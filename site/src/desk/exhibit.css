@@ -11,6 +11,8 @@ dt, dd { margin: 0; border-bottom: 1px dotted var(--rule); line-height: 36px; }
 dt { color: var(--faded-ink); font-size: 16px; font-weight: 400; }
 dd { font-size: 19px; font-weight: 700; text-align: end; }
 
+strong { color: var(--anger); }
+
 .mood-delighted { color: var(--good); }
 .mood-doubtful { color: #8a6a12; }
 .mood-angry { color: #b9500f; }

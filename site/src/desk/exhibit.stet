@@ -1,7 +1,8 @@
 // Setting the admission fee, with a forecast of the crowd that it would draw.
 import ../rules/box_office { Price }
 import ../rules/crowd { Mood, Showing }
-import ../rules/publicity { newsworthy_crowd }
+import ../rules/outlook
+import ../rules/publicity { newsworthy_crowd, witnesses }
 import ../rules/talk
 import ../rules/towns { Town }
 import ../state
@@ -36,6 +37,9 @@ pub view Exhibit(town: Town) {
       <dt>"You keep"</dt><dd>{words.francs(@showing.profit())}</dd>
     </dl>
   </div>
+  if outlook.loss_to_showing(state.journey, @price) is some(points) {
+    <p><strong>{words.loss_in_paris(points)}</strong></p>
+  }
   <MoveButton
     move={:show(@price)}
     label={if town == :paris { "Present her to Paris" } else { "Open the gates for a day" }}
@@ -81,11 +85,10 @@ fn consequence(showing: Showing) -> Text {
   "{refunds}{news} Fatigue +{posed.fatigue - state.journey.giraffe.fatigue}."
 }
 
-table aftermath(mood: Mood) -> Str {
-  :delighted => "They’ll praise her to the nearest towns."
-  :doubtful  => "They’ll shrug, and go home."
-  :angry     => "Angry letters will go ahead of you."
-  :rioting   => "Half of France will hear of it."
+fn aftermath(mood: Mood) -> Text {
+  (courier, reach) = witnesses(mood) else return "They’ll shrug, and go home."
+  news = if mood == :delighted { "Their praise" } else { courier.label }
+  "{news} will go {words.stages(reach)} down every road."
 }
 
 // What each price would bring in, colored by the mood that it would cause.

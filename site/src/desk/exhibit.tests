@@ -43,7 +43,7 @@ test "a riot is forecast, with what it will cost" {
 
   // The riot tires her by 4, and the empty cart by 2 more.
   expect hint(tab, open_gates)
-    == "They’ll take 224 fr back. Half of France will hear of it. Fatigue +6."
+    == "They’ll take 224 fr back. Reports of a riot will go 10 stages down every road. Fatigue +6."
 
   // Up to 7 sous they'd only be angry, and from 13 nobody new would come.
   expect tab.count(css("rect.mood-angry")) == 7 and tab.count(css("rect.mood-rioting")) == 5
@@ -68,14 +68,14 @@ test "the chart shows what's kept after refunds, and a bar picks its price" {
   tab.click(css(".booth rect:nth-of-type(6)"))
   expect tab.texts(css("#forecast dd")) == ["6 sous", "1,968", "Angry", "502 fr"]
   expect hint(tab, open_gates)
-    == "They’ll take 88 fr back. Angry letters will go ahead of you. Fatigue +4."
+    == "They’ll take 88 fr back. Angry letters will go 6 stages down every road. Fatigue +4."
 }
 
 test "the page says whether a crowd is large enough to make news" {
   tab = open_after([:show(8)])
   tab.type("Admission", "5")
   expect tab.texts(css("#forecast dd"))[1] == "319"
-  expect hint(tab, open_gates) == "They’ll praise her to the nearest towns. Fatigue +1."
+  expect hint(tab, open_gates) == "Their praise will go 3 stages down every road. Fatigue +1."
   tab.type("Admission", "6")
   expect hint(tab, open_gates) == "So few will make no news. Fatigue +1."
 }

@@ -8,6 +8,7 @@ import ../rules/rumor { Rumor, Tale, hours_per_day }
 import ../rules/talk
 import ../rules/towns { Town }
 import ../state
+import ../words
 import ./move_button { MoveButton }
 
 pub view Spread(draft: Rumor) {
@@ -34,7 +35,9 @@ pub view Spread(draft: Rumor) {
     {timing(draft, plans.town)}
     if not @is_sent {
       {gain(draft, plans.town)}
-      <strong>{harm_in_paris(draft)}</strong>
+      if outlook.loss_to_rumor(state.journey, draft) is some(points) {
+        <strong>" {words.loss_in_paris(points)}"</strong>
+      }
     }
   </p>
   <MoveButton
@@ -118,10 +121,4 @@ fn gain(rumor: Rumor, town: Town) -> Text {
   after = talk.in_town(sent + [rumor], town, arrival * hours_per_day).excitement
   change = if after == before { "either way" } else { "up from {before}%" }
   " On {almanac.date(arrival)} she’d find it {after}% excited, {change}."
-}
-
-fn harm_in_paris(rumor: Rumor) -> Text {
-  spoiled = talk.spoiled_by(rumor, outlook.likely_arrival(state.journey, :paris) * hours_per_day)
-  if spoiled == 0 { return "" }
-  " Paris will lose about {min(spoiled, state.journey.astonishment())} points of astonishment."
 }

@@ -1,8 +1,11 @@
 // What the page tells a player about the days ahead. None of it counts rain that isn't shown yet.
+import ./box_office { Price }
 import ./crowd { Mood }
 import ./giraffe { Giraffe }
 import ./journey { Journey }
 import ./roads
+import ./rumor { Rumor, hours_per_day }
+import ./talk
 import ./towns { Town }
 
 // How many stages she'd walk toward a town before refusing, or none if she'd get there.
@@ -94,6 +97,30 @@ pub fn likely_arrival(journey: Journey, town: Town) -> Int {
   day
 }
 
+// What this news alone will have cost in Paris by her date there, or none if she'd get there first.
+pub fn loss_to_rumor(journey: Journey, rumor: Rumor) -> Int? {
+  claim if result is some(points) { points <= journey.astonishment() }
+
+  loss_by(likely_arrival(journey, :paris), rumor, journey.astonishment())
+}
+
+// The same for the news that a showing would make, after which she leaves later and more tired.
+pub fn loss_to_showing(journey: Journey, price: Price) -> Int? {
+  claim if result is some(points) { points <= journey.astonishment() }
+
+  var shown = journey.foreseen()
+  astonishment = shown.astonishment()
+  old_news = shown.rumors.size
+  shown.play(:show(price)) catch _ { return none }
+  loss_by(likely_arrival(shown, :paris), try shown.rumors.get(old_news), astonishment)
+}
+
+// Paris can't lose more astonishment than it has.
+fn loss_by(day: Int, rumor: Rumor, astonishment: Int) -> Int? {
+  spoiled = talk.spoiled_by(rumor, day * hours_per_day)
+  if spoiled == 0 { none } else { min(spoiled, astonishment) }
+}
+
 // The nearest city to the north that news still has time to get to before she does.
 pub fn next_city(journey: Journey) -> Town {
   last_town = match journey.giraffe.place {
@@ -114,4 +141,6 @@ pub proof fn no_forecast_gives_away_the_weather(one: Journey, other: Journey, to
   claim likely_arrival(one, town) == likely_arrival(other, town)
   claim stages_before_tiring(one, town) == stages_before_tiring(other, town)
   claim goes_hungry(one, town) == goes_hungry(other, town)
+  claim every rumor: Rumor { loss_to_rumor(one, rumor) == loss_to_rumor(other, rumor) }
+  claim every price: Price { loss_to_showing(one, price) == loss_to_showing(other, price) }
 }

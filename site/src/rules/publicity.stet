@@ -45,7 +45,7 @@ pub fn sailors_gossip() -> Rumor {
 pub const newsworthy_crowd = 300
 
 // Who spreads the word after a showing, and for how many stages.
-table witnesses(mood: Mood) -> (Courier, Int)? {
+pub table witnesses(mood: Mood) -> (Courier, Int)? {
   :delighted => (:admirers, 3)
   :doubtful  => none
   :angry     => (:grumblers, 6)
