@@ -1,6 +1,6 @@
 import json
-import test_tabs { BrowserTab, css, wait }
-import ./helpers { figures, open_after, spend_time }
+import test_tabs { BrowserTab, css, open_tab, role, wait }
+import ./helpers { figures, hint, open_after, open_save, spend_time }
 
 with test_tabs
 
@@ -126,4 +126,49 @@ test "each new journey has another seed" {
   }
 
   expect seeds.size == 4 and saved_game(tab).moves.is_empty()
+}
+
+const unreadable =
+  "The saved journey can’t be read, so it hasn’t been restored. Playing on will replace the save."
+
+const may_differ = "so this journey may differ from the one that was played."
+const coat_on_credit = json.encode(Game { seed: 1827, moves: [:buy_coat, :show(8)] })
+
+fn notices(tab: BrowserTab) -> List<Text> { tab.texts(css("[role=alert] p")) }
+
+test "a save that can't be read is reported, and only playing on replaces it" {
+  tab = open_save("not a game")
+  expect figures(tab)[0] == "20 May" and notices(tab) == [unreadable]
+  tab.click("Dismiss")
+  expect notices(tab) == [] and tab.stored(:local, "game") == "not a game"
+  tab.reload()
+  expect notices(tab) == [unreadable]
+  tab.click("Open the gates for a day")
+  expect notices(tab) == [] and saved_game(tab) == Game { seed: 1827, moves: [:show(8)] }
+}
+
+test "a save with a move that the rules refuse says that it was left out" {
+  tab = open_save(coat_on_credit)
+  tab.click("Travel")
+  expect figures(tab)[..2] == ["21 May", "700 fr"]
+  expect hint(tab, "A raincoat") == "Lasts 4 wet days. She has none."
+  expect notices(tab)
+    == ["1 move was left out of your save because the rules refuse it, {may_differ}"]
+  tab.click(each("Dismiss", "A bale of hay", "Open field"))
+  expect notices(tab) == []
+  wait(4s)
+  expect notices(tab) == []
+}
+
+test "there's no notice with no save, or with a sound one" {
+  tab = if each(true, false) { open_tab("/") } else { open_after([:show(8), :buy_coat]) }
+  expect tab.count(role(:alert)) == 0
+}
+
+test "either notice is on a phone's first screen" {
+  tab = open_save(each("not a game", coat_on_credit))
+  tab.resize(320, 568)
+  box = tab.bounding_box(role(:alert))
+  expect box.y >= 0.0 and box.y + box.height <= 568.0
+  expect not tab.overflows_horizontally(css("html"))
 }
