@@ -1,6 +1,7 @@
 import json
 import test_tabs { BrowserTab, css, open_tab, role, wait }
 import ./helpers { figures, hint, open_after, open_save, spend_time }
+import ./rules/journey { Journey }
 
 with test_tabs
 
@@ -171,4 +172,59 @@ test "either notice is on a phone's first screen" {
   box = tab.bounding_box(role(:alert))
   expect box.y >= 0.0 and box.y + box.height <= 568.0
   expect not tab.overflows_horizontally(css("html"))
+}
+
+// What the page owes a player who opens this save.
+fn notices_due(text: Str) -> List<Text> {
+  game = json.try_decode<Game>(text) else return [unreadable]
+  var replayed = Journey(game.seed), refused = 0
+  for move in game.moves {
+    if replayed.allows(move) { replayed.play(move) } else { refused += 1 }
+  }
+
+  match refused {
+    0 => []
+    1 => ["1 move was left out of your save because the rules refuse it, {may_differ}"]
+    else => [
+      "{refused} moves were left out of your save because the rules refuse them, {may_differ}",
+    ]
+  }
+}
+
+fn expect_told_of(tab: BrowserTab, text: Str) {
+  tab.store(:local, "game", text)
+  tab.reload()
+  expect (text, notices(tab)) == (text, notices_due(text))
+  expect tab.stored(:local, "game") == text
+}
+
+test "a save with any moves is restored whole or reported, and is left as it was" (
+  moves: List<Move>,
+) {
+  set_time_limit(180s)
+  expect_told_of(open_tab("/"), json.encode(Game { seed: 1827, moves: [Move.show(8)] + moves }))
+}
+
+test "so is a save that has lost any one character" {
+  set_time_limit(120s)
+  tab = open_tab("/")
+  sound = json.encode(Game { seed: 15, moves: [:show(12), :buy_hay(2), :walk(:aix), :buy_coat] })
+  for i in 0..sound.size { expect_told_of(tab, "{sound[..i]}{sound[i + 1..]}") }
+}
+
+test "a save that goes wrong while the page is open is reported too" {
+  tab = open_after([])
+  for text in [coat_on_credit, "not a game", json.encode(Game { seed: 5 }), "not a game"] {
+    tab.store(:local, "game", text)
+    expect (text, notices(tab)) == (text, notices_due(text))
+    if tab.is_visible("Dismiss") { tab.click("Dismiss") }
+  }
+}
+
+test "a move in one tab, or a new journey, takes the notice down in both" {
+  first = open_save(each("not a game", coat_on_credit))
+  second = open_tab("/")
+  expect notices(first).size == 1 and notices(second) == notices(first)
+  for label in each(["Travel", "Open field"], ["Start over", "Abandon it"]) { second.click(label) }
+  expect notices(first) == [] and notices(second) == []
 }
