@@ -2,6 +2,7 @@ import widgets/dialog
 import ./desk/desk { Desk }
 import ./desk/finale
 import ./desk/masthead { Masthead }
+import ./desk/save_notice { SaveNotice }
 import ./desk/scene { Scene }
 import ./desk/status { Status }
 import ./map/road_map { RoadMap }
@@ -13,6 +14,7 @@ claim before masthead.abandon() { dialog.confirm returned true }
 claim never uses state.start_again except [masthead.abandon, finale.Finale]
 
 view Page() {
+  <SaveNotice/>
   <main class="game light">
     <div class="overview"><Masthead/><Status/><Scene/></div>
     <Desk/>

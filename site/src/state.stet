@@ -11,10 +11,41 @@ const replay_speed = 2.0
 // Everyone's first journey is the same one.
 const first_seed = 1827
 
-live saved = storage.slot("game", Game { seed: first_seed }, on.outside_change: catch_up())
+live saved = storage.slot("game", Game { seed: first_seed }, on.outside_change: follow_other_tab())
 live latest = @saved.value.latest()
 pub live seed = @saved.value.seed
 pub live can_take_back = @saved.value.can_take_back()
+
+// What kept a save from being restored.
+pub type Damage = unreadable | left_out(moves: Int)
+
+// Each move that the rules allow has a line in the journal.
+live left_out = @saved.value.moves.size - @latest.journal.size
+
+live damage: Damage? = if @saved.is_unreadable {
+  :unreadable
+} else if @left_out > 0 {
+  :left_out(@left_out)
+} else {
+  none
+}
+
+var is_notice_dismissed = false
+pub live notice = if @is_notice_dismissed { none } else { @damage }
+
+pub fn dismiss_notice() { @is_notice_dismissed = true }
+
+task report_new_damage {
+  restart on @seed, @damage
+
+  @is_notice_dismissed = false
+}
+
+// A move in another tab takes the notice down, as one in this tab does.
+fn follow_other_tab() {
+  catch_up()
+  if not @saved.is_unreadable { dismiss_notice() }
+}
 
 live record = storage.slot("best score", 0)
 pub live best_score = @record.value
@@ -57,6 +88,7 @@ pub fn play(move: Move) {
   if @is_time_passing { return }
   today = @day
   if not change_game(game => game.play(move)) { return }
+  dismiss_notice()
   if @final_verdict is some(verdict) { record_score(verdict.score) }
   if @latest.day > today { run_clock(today) }
 }

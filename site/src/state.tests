@@ -166,9 +166,16 @@ test "there's no notice with no save, or with a sound one" {
   expect tab.count(role(:alert)) == 0
 }
 
-test "either notice is on a phone's first screen" {
+test "either notice is on a phone's first screen, even one that reopens scrolled down" {
   tab = open_save(each("not a game", coat_on_credit))
   tab.resize(320, 568)
+  if each(false, true) {
+    tab.click("Travel")
+    tab.reload()
+    wait(1s)
+    expect tab.bounding_box(css("h1")).y < 0.0
+  }
+
   box = tab.bounding_box(role(:alert))
   expect box.y >= 0.0 and box.y + box.height <= 568.0
   expect not tab.overflows_horizontally(css("html"))
