@@ -2,6 +2,7 @@
 import ../rules/verdict { Outcome, Verdict, astonished_at, rich_at }
 import ../state
 import ../words
+import ./focus
 
 table headline(outcome: Outcome) -> Str {
   :triumph         => "Paris Goes Giraffe-Mad"
@@ -43,10 +44,12 @@ pub view Finale(result: Verdict) {
     <p>{story(result.outcome)}</p>
     if result.outcome != :too_late { <Reckoning result={result}/> }
     <footer>
-      <button disabled={state.is_time_passing} on.click={state.replay()}>
+      <button disabled={state.is_time_passing} on.click={state.replay(); focus.keep(event)}>
         "Watch the journey again"
       </button>
-      <button class="primary" on.click={state.start_again()}>"Land another giraffe"</button>
+      <button class="primary" on.click={state.start_again(); focus.keep(event)}>
+        "Land another giraffe"
+      </button>
     </footer>
   </article>
 }

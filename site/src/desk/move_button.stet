@@ -1,6 +1,7 @@
 import ../rules/journey { Move }
 import ../state
 import ../words
+import ./focus
 
 // A button that makes a move. It shows the cost, and either the hint or why the move is refused.
 pub view MoveButton(move: Move, label: Str, hint: Str, is_primary: Bool = false) {
@@ -14,7 +15,7 @@ pub view MoveButton(move: Move, label: Str, hint: Str, is_primary: Bool = false)
     aria-label={label}
     aria-description={if cost > 0 { "{cost} francs. {note}" } else { "{note}" }}
     disabled={refusal is not none or state.is_time_passing}
-    on.click={state.play(move)}
+    on.click={state.play(move); focus.keep(event)}
   >
     <b>{label}</b>
     if cost > 0 { <span class="cost">{words.francs(cost)}</span> }

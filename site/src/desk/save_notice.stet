@@ -1,5 +1,6 @@
 // Says that the save couldn't be restored, or not all of it.
 import ../state { Damage }
+import ./focus
 
 fn explain(damage: Damage) -> Text {
   may_differ = "so this journey may differ from the one that was played."
@@ -16,7 +17,7 @@ pub view SaveNotice() {
   if state.notice is some(damage) {
     <div class="light" role="alert">
       <p>{explain(damage)}</p>
-      <button class="small" on.click={state.dismiss_notice()}>"Dismiss"</button>
+      <button class="small" on.click={state.dismiss_notice(); focus.keep(event)}>"Dismiss"</button>
     </div>
   }
 }

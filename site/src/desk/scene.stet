@@ -7,6 +7,7 @@ import ../rules/crowd { Showing }
 import ../rules/towns { Town }
 import ../state
 import ../words
+import ./focus
 
 pub view Scene() {
   <figure><Picture/><Caption/></figure>
@@ -73,7 +74,9 @@ view Caption() {
     if state.is_time_passing {
       <button class="small" on.click={state.catch_up()}>"Skip ahead"</button>
     } else if state.can_take_back {
-      <button class="small" on.click={state.take_back()}>"Take it back"</button>
+      <button class="small" on.click={state.take_back(); focus.keep(event)}>
+        "Take it back"
+      </button>
     }
   </figcaption>
 }
