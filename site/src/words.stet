@@ -15,7 +15,9 @@ pub fn bales(count: Int) -> Text { count.with_noun("bale", "bales") }
 
 pub fn sous(count: Int) -> Text { count.with_noun("sou", "sous") }
 
-pub fn loss_in_paris(points: Int) -> Text { "Paris will lose about {points} points of astonishment." }
+pub fn loss_in_paris(points: Int) -> Text {
+  "Paris will lose about {points} points of astonishment."
+}
 
 pub table expectation(tale: Tale) -> Str {
   :plain     => "a giraffe"

@@ -44,10 +44,22 @@ pub view Finale(result: Verdict) {
     <p>{story(result.outcome)}</p>
     if result.outcome != :too_late { <Reckoning result={result}/> }
     <footer>
-      <button disabled={state.is_time_passing} on.click={state.replay(); focus.keep(event)}>
+      <button
+        disabled={state.is_time_passing}
+        on.click={
+          state.replay()
+          focus.keep(event)
+        }
+      >
         "Watch the journey again"
       </button>
-      <button class="primary" on.click={state.start_again(); focus.keep(event)}>
+      <button
+        class="primary"
+        on.click={
+          state.start_again()
+          focus.keep(event)
+        }
+      >
         "Land another giraffe"
       </button>
     </footer>

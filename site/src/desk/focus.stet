@@ -42,4 +42,6 @@ task give_back {
   place.focus(prevent_scroll: not last.is_by_keyboard)
 }
 
-fn can_be_used(element: Element) -> Bool { element.is_connected and not element.matches(":disabled") }
+fn can_be_used(element: Element) -> Bool {
+  element.is_connected and not element.matches(":disabled")
+}

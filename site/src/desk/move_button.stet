@@ -15,7 +15,10 @@ pub view MoveButton(move: Move, label: Str, hint: Str, is_primary: Bool = false)
     aria-label={label}
     aria-description={if cost > 0 { "{cost} francs. {note}" } else { "{note}" }}
     disabled={refusal is not none or state.is_time_passing}
-    on.click={state.play(move); focus.keep(event)}
+    on.click={
+      state.play(move)
+      focus.keep(event)
+    }
   >
     <b>{label}</b>
     if cost > 0 { <span class="cost">{words.francs(cost)}</span> }

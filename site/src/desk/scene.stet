@@ -74,7 +74,13 @@ view Caption() {
     if state.is_time_passing {
       <button class="small" on.click={state.catch_up()}>"Skip ahead"</button>
     } else if state.can_take_back {
-      <button class="small" on.click={state.take_back(); focus.keep(event)}>
+      <button
+        class="small"
+        on.click={
+          state.take_back()
+          focus.keep(event)
+        }
+      >
         "Take it back"
       </button>
     }
