@@ -1,18 +1,24 @@
 // The calendar, and what differs from one journey to the next: the weather and each town's temper.
 import random
+import time
 import ./crowd { Temper }
 import ./towns { Town }
 
 // Day 0 is 20 May 1827, and the king expects her in eight weeks, by 15 July.
 pub const last_day = 56
 
-// A forecast can look as much as two months past the deadline.
-pub table date(day: Int) -> Text {
-  0..=11   => "{day + 20} May"
-  12..=41  => "{day - 11} June"
-  42..=72  => "{day - 41} July"
-  73..=103 => "{day - 72} August"
-  else     => "{day - 103} September"
+const landing = time.Date { year: 1827, month: 5, day: 20 }
+
+const months: List<Text> = [
+  "January", "February", "March", "April", "May", "June", "July", "August", "September", "October",
+  "November", "December",
+]
+
+// With enough stops, a forecast can look years past the deadline.
+pub fn date(day: Int) -> Text {
+  then = landing.plus_days(day) else panic("no route takes thousands of years")
+  text = "{then.day} {months[then.month - 1]}"
+  if then.year == landing.year { text } else { "{text} {then.year}" }
 }
 
 // The first days are always fine, so that there's time to earn the price of a coat.

@@ -2,6 +2,10 @@ expect [0, 11, 12, 41, 42, last_day].map(date)
   == ["20 May", "31 May", "1 June", "30 June", "1 July", "15 July"]
 
 expect [72, 73, 103, 104].map(date) == ["31 July", "1 August", "31 August", "1 September"]
+
+expect [133, 134, 225, 226, 285].map(date)
+  == ["30 September", "1 October", "31 December", "1 January 1828", "29 February 1828"]
+
 expect Almanac(1) == Almanac(1) and Almanac(1) != Almanac(2)
 
 test "every journey begins in fine weather, among sober people" (seed: Int) {
