@@ -1,12 +1,15 @@
-// A game as it's saved: a seed and the moves that were made. Everything else is worked out by
-// playing those again, so not even a save that was edited by hand can break a rule.
+// A game as it's saved: a seed, the moves that were made and the stops that are left. Everything
+// else is worked out by playing those moves again, so not even a save that was edited by hand can
+// break a rule.
 import json { Json }
+import ./itinerary { Itinerary, Revision }
 import ./journey { Journey, Move }
 
-pub data Game { seed: Int, moves: List<Move> = [] }
+pub data Game { seed: Int, moves: List<Move> = [], itinerary: Itinerary = Itinerary() }
 pub Game is Json
 
-// The journey just before the move that took up `day`. A move that the rules refuse is passed over.
+// The journey just before the move that took up `day`, but with the stops that are left now. A move
+// that the rules refuse is passed over.
 pub fn Game.on_day(self, day: Int) -> Journey {
   var journey = Journey(@seed)
   for move in @moves {
@@ -14,6 +17,7 @@ pub fn Game.on_day(self, day: Int) -> Journey {
     journey.play(move) catch _ { continue }
   }
 
+  journey.plan(@itinerary)
   journey
 }
 
@@ -27,8 +31,14 @@ pub fn Game.play(edit self, move: Move) {
   loop {
     journey.play(move) catch _ { return }
     @moves.push(move)
+    @itinerary = journey.itinerary
     if move is not :walk(_) or journey.town() is not none { return }
   }
+}
+
+// Planning isn't a move, so it's never taken back, and never hides a purchase that can be.
+pub fn Game.plan(edit self, revision: Revision) {
+  if @latest().can_plan() { @itinerary.revise(revision) }
 }
 
 // A purchase can be taken back until the day is over.

@@ -4,6 +4,7 @@ import ./almanac { Almanac, last_day }
 import ./box_office { BoxOffice, Price }
 import ./crowd { Audience, Showing }
 import ./giraffe { Bales, Giraffe, Lodging, Place, cart_bales, coat_days }
+import ./itinerary { Itinerary }
 import ./publicity { Commission }
 import ./rumor { Rumor, hours_per_day }
 import ./talk { Percent }
@@ -54,6 +55,7 @@ pub type Journey {
   pub readonly rumors: List<Rumor>,
   pub readonly journal: List<Entry> = [],
   pub readonly ending: Ending? = none,
+  pub readonly itinerary: Itinerary = Itinerary(),
 }
   claim @purse >= 0
   claim @purse == @journal.sum(entry => entry.francs)
@@ -100,6 +102,15 @@ pub fn Journey.hour(self) -> Int { @day * hours_per_day }
 pub fn Journey.town(self) -> Town? { @giraffe.place.town() }
 
 pub fn Journey.is_raining(self) -> Bool { @almanac.is_raining(@day) }
+
+// She goes nowhere once the journey has ended, and nowhere past Paris.
+pub fn Journey.can_plan(self) -> Bool {
+  @ending is none and @giraffe.place is not :in_town(:paris) | :on_road(_, :paris, _)
+}
+
+pub fn Journey.plan(edit self, take planned: Itinerary) {
+  if @can_plan() { @itinerary = planned }
+}
 
 // The journey as the player can foresee it, with no rain after the days that are shown.
 pub fn Journey.foreseen(self) -> Journey {
@@ -269,6 +280,19 @@ pub fn Journey.play(edit self, move: Move) {
   @purse += entry.francs
   @journal.push(entry)
   if move.takes_a_day() { @end_day() }
+  @keep_up_with(move, entry.place)
+}
+
+// `place` is where she was before the move.
+fn Journey.keep_up_with(edit self, move: Move, place: Place) {
+  match move {
+    :show(_) => @itinerary.count_showing(place)
+    :rest(_) => @itinerary.count_rest(place)
+    :walk(_) => @itinerary.walk_out_of(place)
+    :buy_hay(_) | :buy_coat | :hire(_) => {}
+  }
+
+  if not @can_plan() { @itinerary = Itinerary() }
 }
 
 pub fn Move.takes_a_day(self) -> Bool { self is :show(_) | :walk(_) | :rest(_) }

@@ -57,10 +57,9 @@ pub fn stages_to(journey: Journey, town: Town) -> Int {
   way_to(journey, town).sum(((_, stages)) => stages)
 }
 
-// She goes nowhere once the journey has ended, and nowhere past Paris.
 pub fn can_go_to(journey: Journey, town: Town) -> Bool {
   if journey.ending is not none { return journey.town() == town }
-  town == :paris or journey.giraffe.place is not :in_town(:paris) | :on_road(_, :paris, _)
+  town == :paris or journey.can_plan()
 }
 
 fn keep_fed(edit animal: Giraffe) {
