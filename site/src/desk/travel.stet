@@ -94,7 +94,7 @@ view Progress() {
   is_late = arrival > almanac.last_day
 
   <p class="progress" class.late={is_late}>
-    "Paris is {words.stages(outlook.stages_to(state.journey, :paris))} away. "
+    "Paris is {words.stages(outlook.stages_on_route(state.journey))} away. "
     if is_late {
       "At her usual pace she’ll be {words.days(arrival - almanac.last_day)} late!"
     } else {

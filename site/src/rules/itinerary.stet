@@ -1,6 +1,7 @@
-// The stops that the player has planned, and how they keep up with her.
+// The stops that the player has planned, how they keep up with her, and her route through them.
 import json { Json }
 import ./giraffe { Place }
+import ./roads { Hop }
 import ./towns { Town }
 
 pub const most_waiting = 7
@@ -68,4 +69,28 @@ pub fn Itinerary.count_showing(edit self, place: Place) {
 
 pub fn Itinerary.walk_out_of(edit self, place: Place) {
   if @current(place) is not none { _ = @stops.remove(0) }
+}
+
+// One road of a route. It has a `stop` if that's what she comes to the end of it for.
+pub data Visit { hop: Hop, stop: Stop? = none }
+
+// Her way through the stops, by the shortest route between each and the next, and on to a town.
+pub fn Itinerary.route(self, place: Place, end: Town) -> List<Visit> {
+  var visits = List<Visit>()
+  var at = match place {
+    :in_town(here) => here
+    :on_road(from, to, _) => {
+      visits.push(Visit { hop: Hop { from, to } })
+      to
+    }
+  }
+
+  for stop in @stops {
+    for hop in roads.route(at, stop.town) { visits.push(Visit { hop }) }
+    if edit visits.last() is some(last) { last.stop = stop }
+    at = stop.town
+  }
+
+  for hop in roads.route(at, end) { visits.push(Visit { hop }) }
+  visits
 }

@@ -125,3 +125,16 @@ test "a save with a stop that can't be planned can't be read" {
   save = `{"seed":1,"itinerary":{"stops":[` + stops + `]}}`
   expect (json.try_decode<Game>(save) is not none) == is_sound
 }
+
+fn towns_on_route(stops: [Town], moves: [Move]) -> List<Town> {
+  route = planned(stops_at(stops), moves).latest().route()
+  route[..5].map(visit => visit.hop.to)
+}
+
+test towns_on_route {
+  [], []                   => [:arles, :nimes, :le_puy, :clermont, :moulins]
+  [:gap, :avignon], []     => [:aix, :gap, :aix, :avignon, :nimes]
+  [:marseille, :lyon], []  => [:aix, :avignon, :valence, :lyon, :roanne]
+  [:lyon], [:walk(:arles)] => [:avignon, :valence, :lyon, :roanne, :moulins]
+  [:toulon, :marseille], [:walk(:aix), :walk(:gap)] => [:gap, :aix, :toulon, :marseille, :arles]
+}

@@ -4,7 +4,7 @@ import ./almanac { Almanac, last_day }
 import ./box_office { BoxOffice, Price }
 import ./crowd { Audience, Showing }
 import ./giraffe { Bales, Giraffe, Lodging, Place, cart_bales, coat_days }
-import ./itinerary { Itinerary }
+import ./itinerary { Itinerary, Visit }
 import ./publicity { Commission }
 import ./rumor { Rumor, hours_per_day }
 import ./talk { Percent }
@@ -111,6 +111,8 @@ pub fn Journey.can_plan(self) -> Bool {
 pub fn Journey.plan(edit self, take planned: Itinerary) {
   if @can_plan() { @itinerary = planned }
 }
+
+pub fn Journey.route(self) -> List<Visit> { @itinerary.route(@giraffe.place, :paris) }
 
 // The journey as the player can foresee it, with no rain after the days that are shown.
 pub fn Journey.foreseen(self) -> Journey {

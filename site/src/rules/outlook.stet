@@ -1,7 +1,9 @@
 // What the page tells a player about the days ahead. None of it counts rain that isn't shown yet.
+import ./almanac { Almanac }
 import ./box_office { Price }
 import ./crowd { Mood }
 import ./giraffe { Giraffe }
+import ./itinerary { Itinerary, Stop, Visit }
 import ./journey { Journey }
 import ./roads
 import ./rumor { Rumor, hours_per_day }
@@ -35,66 +37,99 @@ pub fn goes_hungry(journey: Journey, to: Town) -> Bool {
   false
 }
 
-// The towns that she'd come to on the way to one, each with the stages that it's on from the last.
-fn way_to(journey: Journey, town: Town) -> List<(Town, Int)> {
-  var way = List<(Town, Int)>()
-  start = match journey.giraffe.place {
-    :in_town(here) => here
-    :on_road(from, to, walked) => {
-      if roads.between(from, to) is some(road) { way.push((to, road.stages - walked)) }
-      to
-    }
-  }
+fn shortest_way(journey: Journey, town: Town) -> List<Visit> {
+  Itinerary().route(journey.giraffe.place, town)
+}
 
-  for hop in roads.route(start, town) {
-    if roads.between(hop.from, hop.to) is some(road) { way.push((hop.to, road.stages)) }
-  }
-
-  way
+fn stages_left(journey: Journey, way: [Visit]) -> Int {
+  walked = if journey.giraffe.place is :on_road(_, _, stages) { stages } else { 0 }
+  way.sum(visit => visit.hop.stages()) - walked
 }
 
 pub fn stages_to(journey: Journey, town: Town) -> Int {
-  way_to(journey, town).sum(((_, stages)) => stages)
+  stages_left(journey, shortest_way(journey, town))
 }
+
+pub fn stages_on_route(journey: Journey) -> Int { stages_left(journey, journey.route()) }
 
 pub fn can_go_to(journey: Journey, town: Town) -> Bool {
   if journey.ending is not none { return journey.town() == town }
   town == :paris or journey.can_plan()
 }
 
-fn keep_fed(edit animal: Giraffe) {
-  if animal.hay == 0 { animal.load_hay(1) }
+// The giraffe alone is moved, since a date can be past the deadline at which a journey ends.
+data Rehearsal { weather: Almanac, day: Int, animal: Giraffe, counts_as_fed: Bool = false }
+
+// Returns whether it's raining.
+fn Rehearsal.begin_day(edit self) -> Bool {
+  if @counts_as_fed and @animal.hay == 0 { @animal.load_hay(1) }
+  @day += 1
+  @weather.is_raining(@day - 1)
 }
 
-// The day on which she'd arrive if she left now, bought nothing, rested in a field when tired, and
-// were shown once to a calm crowd in each town on the way. From the next town on, she counts as
-// fed. This moves the giraffe alone, since a date can be past the deadline at which a journey ends.
-pub fn likely_arrival(journey: Journey, town: Town) -> Int {
-  weather = journey.foreseen().almanac
-  var day = journey.day, animal = copy journey.giraffe
-  for i, (stop, _) in way_to(journey, town) {
-    if i > 0 {
-      keep_fed(edit animal)
-      animal.pose(Mood.delighted.strain)
-      day += 1
-    }
-
-    while animal.place != :in_town(stop) {
-      if i > 0 { keep_fed(edit animal) }
-      if animal.road_to(stop) is none { panic("her way follows the roads") }
-      is_raining = weather.is_raining(day)
-      if animal.is_tired() {
-        animal.rest(:field, is_raining)
-      } else {
-        animal.walk(stop, is_raining)
-      }
-
-      day += 1
-    }
+fn Rehearsal.stay(edit self, stop: Stop) {
+  for _ in 0..stop.waiting {
+    is_raining = @begin_day()
+    @animal.rest(:field, is_raining)
   }
 
-  day
+  for _ in 0..stop.showings {
+    _ = @begin_day()
+    @animal.pose(Mood.delighted.strain)
+  }
 }
+
+fn Rehearsal.walk_to(edit self, town: Town) {
+  while @animal.place != :in_town(town) {
+    is_raining = @begin_day()
+    if @animal.road_to(town) is none { panic("her way follows the roads") }
+    if @animal.is_tired() {
+      @animal.rest(:field, is_raining)
+    } else {
+      @animal.walk(town, is_raining)
+    }
+  }
+}
+
+// She comes on `day`, and is first shown on the morning of `opening_day`, after any waiting.
+pub data Arrival { town: Town, day: Int, opening_day: Int }
+
+// When she'd come to each town if she left after `first_stay`, bought nothing, rested in a field
+// when tired, and met only calm crowds. From the next town on, she counts as fed.
+fn arrivals(journey: Journey, first_stay: Stop?, way: [Visit]) -> List<Arrival> {
+  weather = journey.foreseen().almanac
+  var rehearsal = Rehearsal { weather, day: journey.day, animal: journey.giraffe }
+  if first_stay is some(stop) { rehearsal.stay(stop) }
+
+  var found = List<Arrival>()
+  for visit in way {
+    town = visit.hop.to
+    stay = visit.stop else Stop { town, waiting: 0, showings: 1 }
+    rehearsal.walk_to(town)
+    found.push(Arrival { town, day: rehearsal.day, opening_day: rehearsal.day + stay.waiting })
+    rehearsal.counts_as_fed = true
+    rehearsal.stay(stay)
+  }
+
+  found
+}
+
+// Each town ahead on her route, as often as she comes to it.
+pub fn timetable(journey: Journey) -> List<Arrival> {
+  arrivals(journey, journey.itinerary.current(journey.giraffe.place), journey.route())
+}
+
+// A town off the route is dated as if she left for it now, by the shortest way.
+pub fn first_arrival(journey: Journey, town: Town) -> Arrival {
+  if journey.town() == town {
+    return Arrival { town, day: journey.day, opening_day: journey.day }
+  }
+
+  if timetable(journey).first_where(arrival => arrival.town == town) is some(first) { return first }
+  arrivals(journey, none, shortest_way(journey, town)).last() else panic("she isn't there yet")
+}
+
+pub fn likely_arrival(journey: Journey, town: Town) -> Int { first_arrival(journey, town).day }
 
 // What this news alone will have cost in Paris by her date there, or none if she'd get there first.
 pub fn loss_to_rumor(journey: Journey, rumor: Rumor) -> Int? {
@@ -137,6 +172,8 @@ pub fn next_city(journey: Journey) -> Town {
 pub proof fn no_forecast_gives_away_the_weather(one: Journey, other: Journey, town: Town) {
   require identical(one.foreseen(), other.foreseen())
 
+  claim timetable(one) == timetable(other)
+  claim first_arrival(one, town) == first_arrival(other, town)
   claim likely_arrival(one, town) == likely_arrival(other, town)
   claim stages_before_tiring(one, town) == stages_before_tiring(other, town)
   claim goes_hungry(one, town) == goes_hungry(other, town)

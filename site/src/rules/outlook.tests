@@ -1,5 +1,7 @@
 import ./game { Game }
+import ./itinerary { Revision, planned, stops_at }
 import ./model
+import ./publicity { Commission }
 import ./verdict { wettest_seeds }
 
 expect next_city(Journey(1)) == :avignon
@@ -20,6 +22,51 @@ test "the climb to Gap is too much for her in one go" {
 test "from the road, the way back is through the town ahead" {
   climbing = Game { seed: 1, moves: [:walk(:aix), :walk(:gap)] }.latest()
   expect stages_to(climbing, :gap) == 2 and stages_to(climbing, :aix) == 5
+}
+
+fn dates(game: Game) -> List<Text> {
+  timetable(game.latest()).map(arrival => "{arrival.town.label} {almanac.date(arrival.day)}")
+}
+
+test "the dates follow her route, with each stop's showings" {
+  expect dates(planned(stops_at([:lyon, :dijon]))) == [
+    "Aix 21 May", "Avignon 24 May", "Valence 30 May", "Lyon 4 June", "Chalon 10 June",
+    "Dijon 14 June", "Troyes 22 June", "Paris 29 June",
+  ]
+
+  unshown = [Town.lyon, :dijon].map(town => Stop { town, showings: 0 })
+  expect dates(planned(unshown)).last() == "Paris 26 June"
+}
+
+test "a later stop's waiting isn't spent while she's passing through it" {
+  journey = planned([Stop { town: :gap }, Stop { town: :aix, waiting: 3 }]).latest()
+  [passing, _, stopping, ..] = timetable(journey) else panic("the route is too short")
+  expect (passing.town, passing.day, passing.opening_day) == (Town.aix, 1, 1)
+  expect (stopping.town, stopping.opening_day) == (Town.aix, stopping.day + 3)
+  expect first_arrival(journey, :aix) == passing
+}
+
+test "her wait in the first stop doesn't delay a town off the route, or the one that she's in" {
+  journey = planned([Stop { town: :marseille, waiting: 2, showings: 0 }]).latest()
+  expect [Town.arles, :toulon, :marseille].map(town => likely_arrival(journey, town)) == [4, 2, 0]
+}
+
+test "a showing in the first stop isn't counted twice in its warning about Paris" {
+  var game = itinerary.at_fontainebleau()
+  for revision in [
+    Revision.add(:fontainebleau),
+    :set_stay(Stop { town: :fontainebleau, waiting: 4 }),
+  ] {
+    game.plan(revision)
+  }
+
+  game.play(:hire(Commission { medium: :peddler(:fontainebleau), tale: :plain }))
+  for _ in 0..4 { game.play(:rest(:field)) }
+  journey = game.latest()
+  game.play(:show(10))
+  news = game.latest().rumors[journey.rumors.size]
+  expect dates(game) == timetable(journey).map(arrival => "Paris {almanac.date(arrival.day)}")
+  expect loss_to_showing(journey, 10) == talk.spoiled_by(news, likely_arrival(journey, :paris) * 24)
 }
 
 // The journey before each move of a random game.

@@ -51,6 +51,10 @@ pub fn between(one: Town, other: Town) -> Road? {
   })
 }
 
+pub fn Hop.stages(self) -> Int {
+  between(@from, @to)?.stages else panic("a route follows the roads")
+}
+
 // Each town that's one road away, with the road that leads there.
 pub fn leaving(town: Town) -> List<(Town, Road)> {
   all
