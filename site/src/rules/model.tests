@@ -4,6 +4,7 @@ import random { Rng }
 import ./almanac { Almanac }
 import ./box_office { Price }
 import ./giraffe { Bales, Lodging }
+import ./itinerary { Revision, Showings, Stop, Waiting }
 import ./journey { Ending, Journey, Move }
 import ./publicity { Commission, Medium }
 import ./roads
@@ -43,6 +44,50 @@ data Model {
   reports: List<Report> = [],
   hired_today: List<Commission> = [],
   ending: Ending? = none,
+  stops: List<Stop> = [],
+}
+
+fn Model.is_past_planning(self) -> Bool { @ending is not none or @to == :paris }
+
+fn Model.plan(edit self, revision: Revision) {
+  if @is_past_planning() { return }
+  @stops = match revision {
+    :add(town) if town == :paris or @stops.any(stop => stop.town == town) => copy @stops
+    :add(town) => @stops + [Stop { town, waiting: 0, showings: 1 }]
+    :set_stay(new) => @stops.map(stop => if stop.town == new.town { new } else { stop })
+    :remove(town) => @stops.filter(stop => stop.town != town)
+    :clear => []
+    :move(town, before) => {
+      rank = @stops.find_where(stop => stop.town == before) else 99
+      @stops.sorted_by(stop => {
+        if stop.town == town { 2 * rank - 1 } else { 2 * (@stops.find(stop) else 0) }
+      })
+    }
+  }
+}
+
+// `was_in` is the town that she was in before the move.
+fn Model.keep_up(edit self, move: Move, was_in: Town?) {
+  if edit @stops.first() is some(first) and first.town == was_in {
+    if move is :rest(_) { first.waiting = max(0, first.waiting - 1) }
+    if move is :show(_) { first.showings = max(0, first.showings - 1) }
+  }
+
+  if move is :walk(_) and @stops.first()?.town == was_in {
+    @stops.retain(stop => stop.town != was_in)
+  }
+
+  if @is_past_planning() { @stops.clear() }
+}
+
+// The towns on her route, after the one that she's in or bound for.
+fn Model.route(self) -> List<Town> {
+  var towns = [@to].map(town => town)
+  for goal in @stops.map(stop => stop.town) + [Town.paris] {
+    towns += roads.route(towns[towns.size - 1], goal).map(hop => hop.to)
+  }
+
+  towns[1..]
 }
 
 fn Model.tell(edit self, towns: [Town], courier: Courier, tale: Tale, day: Int) {
@@ -204,7 +249,7 @@ fn any_move(edit rng: Rng, ahead: Town) -> Move {
 
 // Moves that are drawn evenly leave her penniless in Provence, so most of these are sensible.
 fn likely_move(edit rng: Rng, model: Model) -> Move {
-  ahead = roads.route(model.to, :paris).first()?.to else :paris
+  ahead = model.route().first() else :paris
   if rng.below(3) == 0 { return any_move(edit rng, ahead) }
   if model.walked == 0 {
     if model.paid[Int(model.to)] == 0 { return :show(Price(model.to.top_price / 2)) }
@@ -216,22 +261,70 @@ fn likely_move(edit rng: Rng, model: Model) -> Move {
   }
 
   if model.fatigue >= 8 { return :rest(:field) }
+  if model.stops.first() is some(stop) and stop.town == model.from and rng.below(4) > 0 {
+    if stop.waiting > 0 { return :rest(:field) }
+    if stop.showings > 0 and model.walked == 0 { return :show(4) }
+  }
+
   :walk(if model.walked > 0 { model.to } else { ahead })
+}
+
+// Most stops are nearby, so that she comes to them.
+fn any_revision(edit rng: Rng, model: Model) -> Revision {
+  nearby = model.within(if rng.below(8) == 0 { 99 } else { 3 })
+  town = nearby[rng.below(nearby.size)]
+  chosen = model.stops.get(rng.below(model.stops.size + 1))?.town
+  match rng.below(12) {
+    0 => :clear
+    1 => :remove(chosen else town)
+    2 | 3 => :move(model.stops.last()?.town else town, chosen)
+    4..=7 => {
+      (waiting, showings) = (Waiting(rng.below(8)), Showings(rng.below(4)))
+      :set_stay(Stop { town: chosen else town, waiting, showings })
+    }
+    else => :add(town)
+  }
 }
 
 // Returns the finished journey, which the page's tests use too.
 pub fn play_both(seed: Int) -> Journey {
+  play_out(seed, false, _ => {})
+}
+
+// A journey whose stops keep being revised, as it was before each move.
+pub fn planned_moments(seed: Int) -> List<Journey> {
+  var moments = List<Journey>()
+  _ = play_out(seed, true, journey => moments.push(journey))
+  moments
+}
+
+fn play_out(seed: Int, makes_plans: Bool, before_move: fn(Journey)) -> Journey {
   var journey = Journey(seed)
   var model = Model { almanac: Almanac(seed) }
   var rng = random.stream(seed, 1)
   model.tell([:marseille, :aix], :sailors, :plain, -4)
   while model.ending is none {
+    while makes_plans and rng.below(4) == 0 {
+      revision = any_revision(edit rng, model)
+      var revised = copy journey.itinerary
+      revised.revise(revision)
+      journey.plan(revised)
+      model.plan(revision)
+      expect (revision, journey.itinerary.stops) == (revision, model.stops)
+    }
+
     move = likely_move(edit rng, model)
+    was_in = journey.town()
     is_allowed = model.play(move)
     expect (move, journey.allows(move)) == (move, is_allowed)
     if not is_allowed { continue }
 
+    before_move(journey)
     journey.play(move)
+    model.keep_up(move, was_in)
+    expect (move, journey.itinerary.stops) == (move, model.stops)
+    expect journey.route().map(visit => visit.hop.to)
+      == if model.walked == 0 { model.route() } else { [model.to] + model.route() }
     animal = journey.giraffe
     expect (journey.day, journey.purse, journey.ending) == (model.day, model.purse, model.ending)
     expect [animal.fatigue, animal.hay, animal.coat] == [model.fatigue, model.hay, model.coat]
@@ -250,6 +343,17 @@ pub fn play_both(seed: Int) -> Journey {
 }
 
 test "any journey agrees with the plain model" (seed: Int) { _ = play_both(seed) }
+
+test "so does one with stops" (seed: Int) { _ = planned_moments(seed) }
+
+test "the journeys with stops wait in them, double back and come to Paris" {
+  moments = List.filled_by(40, seed => planned_moments(seed)).flat_map(journeys => journeys)
+  stays = moments.filter_map(journey => journey.itinerary.current(journey.giraffe.place))
+  expect stays.count(stop => stop.waiting > 0) >= 100
+  expect moments.count(journey => journey.route().any(visit => visit.hop.to == journey.town()))
+    >= 100
+  expect moments.count(journey => not journey.can_plan()) >= 5
+}
 
 test "the journeys that are compared meet every courier and both endings" {
   journeys = List.filled_by(100, seed => play_both(seed))

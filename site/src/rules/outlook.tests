@@ -154,3 +154,95 @@ test "her dates are as good on the wettest journeys" {
     expect_plain_dates(seed)
   }
 }
+
+// The list written again from README.md's words. Each line has a town, her date there and the
+// morning on which her waiting is over.
+pub fn plain_timetable(journey: Journey) -> List<(Town, Int, Int)> {
+  animal = journey.giraffe
+  var stops = copy journey.itinerary.stops, lines = List<(Town, Int, Int)>()
+  var day = journey.day, fatigue = Int(animal.fatigue), coat = Int(animal.coat)
+  start: (Town, Town?, Int) = match animal.place {
+    :in_town(here) => (here, none, 0)
+    :on_road(from, to, stages) => (from, some(to), stages)
+  }
+
+  var (at, heading, walked) = start
+  while at != :paris {
+    var waiting = 0, showings = if lines.is_empty() { 0 } else { 1 }
+    if walked == 0 and stops.first()?.town == at {
+      stop = stops.remove(0)
+      (waiting, showings) = (stop.waiting, stop.showings)
+    }
+
+    if edit lines.last() is some(line) { line.2 += waiting }
+    to = heading.take() else roads.route(at, stops.first()?.town else :paris)[0].to
+    road = roads.between(at, to) else panic("a route follows the roads")
+    while walked < road.stages {
+      is_shown = waiting == 0 and showings > 0
+      if waiting > 0 {
+        (waiting, fatigue) = (waiting - 1, fatigue - 4)
+      } else if is_shown {
+        (showings, fatigue) = (showings - 1, fatigue + 1)
+      } else if fatigue >= 8 {
+        fatigue -= 4
+      } else {
+        (walked, fatigue) = (walked + 1, fatigue + (if road.is_steep { 3 } else { 2 }))
+      }
+
+      if lines.is_empty() and day - journey.day >= animal.hay { fatigue += 2 }
+      if not is_shown and day - journey.day < 7 and journey.almanac.is_raining(day) {
+        if coat == 0 { fatigue += 2 } else { coat -= 1 }
+      }
+
+      (day, fatigue) = (day + 1, fatigue.clamp(0, 12))
+    }
+
+    lines.push((to, day, day))
+    (at, walked) = (to, 0)
+  }
+
+  lines
+}
+
+fn expect_plain_timetable(journey: Journey) {
+  lines = plain_timetable(journey)
+  expect timetable(journey).map(arrival => (arrival.town, arrival.day, arrival.opening_day))
+    == lines
+  for town in Town.all {
+    listed = lines.first_where(line => line.0 == town and town != journey.town())
+    expect (town, likely_arrival(journey, town))
+      == (town, listed?.1 else plain_arrival(journey, town))
+  }
+}
+
+// Does just what the dates suppose, unless a crowd isn't calm or the journey ends.
+fn expect_first_date_kept(take journey: Journey) {
+  next = timetable(journey).first() else return
+  if next.day > journey.day + 7 { return }
+  while journey.itinerary.current(journey.giraffe.place) is some(stop)
+      and stop.waiting + stop.showings > 0 {
+    if stop.waiting == 0 and journey.showing(stop.town, 4).mood is :angry | :rioting { return }
+    journey.play(if stop.waiting > 0 { :rest(:field) } else { :show(4) })
+  }
+
+  if real_arrival(journey, next.town) is some(day) {
+    expect (next.town, day) == (next.town, next.day)
+  }
+}
+
+fn expect_planned_dates(seed: Int) {
+  for journey in model.planned_moments(seed) {
+    expect_plain_timetable(journey)
+    expect_first_date_kept(journey)
+  }
+}
+
+test "with stops, her dates agree with a plain estimate, and she keeps the next one" (seed: Int) {
+  set_time_limit(120s)
+  expect_planned_dates(seed)
+}
+
+test "that holds on the wettest journeys too" {
+  set_time_limit(120s)
+  for seed in wettest_seeds { expect_planned_dates(seed) }
+}
