@@ -22,10 +22,10 @@ html, body, main.light { background: #eadfc2; color: var(--ink); }
 
 p { margin: 0; line-height: 1.35; }
 h3 { margin: 0; color: var(--faded-ink); font: 700 13px var(--font-sans); letter-spacing: 0.1em; text-transform: uppercase; }
-[role="tab"] { font-size: clamp(14px, 4vw, 17px); }
+[role="tab"] { font-size: clamp(14px, 3.8vw, 17px); }
 dialog { background: var(--paper); color: var(--ink); }
-:where(button:not(.primary, .danger, [role="tab"], th *)) { border: 1px solid #a8916a; background: #fffdf6; }
-:where(button:not(.primary, .danger, [role="tab"], th *)):enabled:hover { border-color: var(--royal); background: #f6ecd0; }
+:where(button:not(.primary, .danger, [role="tab"], th *, .sortable-handle)) { border: 1px solid #a8916a; background: #fffdf6; }
+:where(button:not(.primary, .danger, [role="tab"], th *, .sortable-handle)):enabled:hover { border-color: var(--royal); background: #f6ecd0; }
 
 /* Each kind of news has one color, wherever it's drawn. */
 .tone-plain { --tone: #1f7f86; }

@@ -29,6 +29,7 @@ test "the instructions open and close" {
     "20 sous to the franc",
     "hay adds 2 more",
     "At 8 she won’t walk",
+    "Add stops in the Itinerary tab",
   ] {
     expect tab.has_text(css(".help"), rule)
   }
@@ -67,9 +68,10 @@ test "a save that can't be read gives a new journey" {
 test "every tab fits a phone" {
   tab = open_after([:show(8)])
   tab.resize(360, 740)
-  for name in ["Show her", "Spread the word", "Travel", "Accounts"] {
+  for name in ["Show her", "Spread the word", "Travel", "Itinerary", "Accounts"] {
     tab.click(name)
     expect not tab.overflows_horizontally(css("html"))
+    expect not tab.overflows_horizontally(css("[role=tablist]"))
   }
 }
 

@@ -45,3 +45,35 @@ pub fn hint(tab: BrowserTab, label: Str) -> Text {
 pub fn paris_warnings(tab: BrowserTab) -> List<Text> {
   tab.texts(css(".panel strong")).filter(text => text.contains("Paris"))
 }
+
+// Opens the Itinerary tab, and adds these towns.
+pub fn add_stops(tab: BrowserTab, towns: [Str]) {
+  tab.click("Itinerary")
+  for town in towns {
+    tab.type("New stop", town)
+    tab.click("Add the stop")
+  }
+}
+
+pub fn stops(tab: BrowserTab) -> List<Text> {
+  tab.click("Itinerary")
+  tab.texts(css(".stop b"))
+}
+
+// Each town ahead and her date there, and then what she'd find.
+pub fn listed(tab: BrowserTab) -> List<(Text, Text)> {
+  tab.click("Itinerary")
+  tab.texts(css(".timetable td")).chunks(3).map(cells => ("{cells[0]} {cells[1]}", cells[2]))
+}
+
+pub fn listed_dates(tab: BrowserTab) -> List<Text> { listed(tab).map(line => line.0) }
+
+pub fn progress(tab: BrowserTab) -> Text {
+  tab.click("Travel")
+  tab.texts(css(".progress")).join("")
+}
+
+pub fn card_date(tab: BrowserTab, town: Str) -> Text {
+  tab.press_in("Look at {town}", "enter")
+  tab.texts(css("text.arrival")).join("")
+}

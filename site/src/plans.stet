@@ -18,6 +18,7 @@ pub table Tab | label: Str {
   exhibit     | "Show her"
   spread      | "Spread the word"
   travel      | "Travel"
+  itinerary   | "Itinerary"
   verdict     | "The verdict"
   accounts    | "Accounts"
 }
@@ -26,7 +27,7 @@ fn Tab.is_open(self, place: Town?, is_over: Bool) -> Bool {
   match self {
     :exhibit => not is_over and place is not none
     :spread => not is_over and place is not none and place != :paris
-    :travel => not is_over and place != :paris
+    :travel | :itinerary => not is_over and place != :paris
     :verdict => is_over
     :accounts => true
   }

@@ -1,7 +1,8 @@
 // What the page remembers: the saved game, and a clock that lets each day be watched as it passes.
 import storage
 import ./rules/game { Game }
-import ./rules/journey { Move }
+import ./rules/itinerary { Revision }
+import ./rules/journey { Journey, Move }
 import ./rules/rumor { hours_per_day }
 import ./rules/verdict { judge }
 
@@ -53,14 +54,22 @@ pub live best_score = @record.value
 // A move is saved at once, and then this runs through the days that it took. It's none when the
 // page has caught up.
 var clock: F64? = none
-var is_replaying = false
+
+// A move changes the stops at once too, so this has them as they were until its first day is over.
+var before_move: Journey? = none
+live is_replaying = @before_move is none
 
 pub live is_time_passing = @clock is not none
 live time = @clock else F64(@latest.day)
 live day = @time.floor().to_int_clamped(0, @latest.day)
 
 // The journey as the page shows it, which is behind the saved one while time is passing.
-pub live journey = @saved.value.on_day(@day)
+pub live journey = if @is_time_passing and @before_move is some(before) and before.day == @day {
+  before
+} else {
+  @saved.value.on_day(@day)
+}
+
 pub live hour = @time * F64(hours_per_day)
 pub live part_of_day = @time - F64(@day)
 
@@ -86,20 +95,25 @@ fn change_game(make_change: pure fn(edit Game)) -> Bool {
 
 pub fn play(move: Move) {
   if @is_time_passing { return }
-  today = @day
+  before = copy @journey
   if not change_game(game => game.play(move)) { return }
   dismiss_notice()
   if @final_verdict is some(verdict) { record_score(verdict.score) }
-  if @latest.day > today { run_clock(today) }
+  if @latest.day > before.day { run_clock(before) }
 }
 
-action run_clock(from_day: Int, is_replay: Bool = false) {
+pub fn plan(revision: Revision) {
+  if not @is_time_passing { _ = change_game(game => game.plan(revision)) }
+}
+
+// Runs from before the latest move, or else replays the whole journey.
+action run_clock(from: Journey?) {
   restart if running
 
-  @is_replaying = is_replay
-  speed = if is_replay { replay_speed } else { 1.0 }
+  @before_move = from
+  speed = if @is_replaying { replay_speed } else { 1.0 }
 
-  var days = F64(from_day)
+  var days = F64(from?.day else 0)
   @clock = days
   var last_frame = await Window.next_frame()
   while days < F64(@latest.day) {
@@ -121,7 +135,7 @@ pub fn take_back() { _ = change_game(game => game.take_back()) }
 
 fn record_score(score: Int) { @record.change(best => best = max(best, score)) }
 
-pub fn replay() { run_clock(0, is_replay: true) }
+pub fn replay() { run_clock(none) }
 
 pub fn start_again() {
   catch_up()

@@ -5,6 +5,7 @@ import ../state
 import ./accounts { Accounts }
 import ./exhibit { Exhibit }
 import ./finale { Finale }
+import ./itinerary { Itinerary }
 import ./spread { Spread }
 import ./travel { Travel }
 
@@ -35,6 +36,7 @@ pub view Desk() {
         }
         :spread => if plans.draft is some(draft) { <Spread draft={draft}/> }
         :travel => <Travel/>
+        :itinerary => <Itinerary/>
         :accounts => <Accounts/>
         :verdict => if state.verdict_shown is some(verdict) { <Finale result={verdict}/> }
       }

@@ -44,6 +44,7 @@ fn play_through(tab: BrowserTab, buys_rumors: Bool) {
   }
 
   expect tab.is_disabled("Travel") and tab.is_disabled("Spread the word")
+  expect tab.is_disabled("Itinerary")
   expect hint(tab, "Present her to Paris") == "She has one debut, and it ends the journey."
   hurry(tab, "Present her to Paris")
 }
@@ -73,6 +74,7 @@ test "a late journey ends, can be watched again, and can be left in the middle o
   tab.click("Travel")
   spend_time(tab, "Open field")
   expect tab.is_visible("The King Sends Dragoons") and not tab.is_visible("Travel")
+  expect not tab.is_visible("Itinerary")
   expect tab.count(css("#reckoning")) == 0
   tab.click("Watch the journey again")
   wait(1.1s)

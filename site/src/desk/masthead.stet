@@ -54,6 +54,12 @@ view Help(on.close) {
       "a kind don’t. Pick a town on the map to see what she’d find there."
     </p>
     <p>
+      <b>"Plan her route. "</b>
+      "Add stops in the Itinerary tab or from a town’s card, and give each its days of waiting and "
+      "its showings. The tab lists when she’d come to each town, and how excited she’d find it. "
+      "Planning is free, the other dates follow it, and a peddler can go along her route."
+    </p>
+    <p>
       <b>"Charge for a look. "</b>
       "Nobody pays twice, though a second, cheaper day brings those who held back. There are "
       "{sous_per_franc} sous to the franc."
