@@ -10,6 +10,7 @@
   --paper: #fbf5e4;
   --land: #f3e8c8;
   --royal: #27406b;
+  --route: #2f66c4;
   --anger: #b3261e;
   --good: #3d6b35;
   --font-sans: "Iowan Old Style", "Palatino Linotype", Palatino, "Liberation Serif", Georgia, serif;

@@ -5,7 +5,7 @@ const tones: List<(Literal, Text)> = [
 
 pub view Legend() {
   <g transform="translate(506 32)">
-    <rect width="162" height="152"/>
+    <rect width="162" height="171"/>
     for row, (tone, name) in tones key row {
       <circle class="swatch tone-{tone}" cx="20" cy={18 + row * 19} r="6.5"/>
       <text x="38" y={23 + row * 19}>{name}</text>
@@ -17,5 +17,7 @@ pub view Legend() {
     <text x="38" y="121">"A dot to each day"</text>
     <path class="steep" d="M9 133h22M9 137h22"/>
     <text x="38" y="140">"Steep road"</text>
+    <path class="planned" d="M12 154h16"/>
+    <text x="38" y="159">"Her route"</text>
   </g>
 }

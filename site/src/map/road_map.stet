@@ -7,6 +7,7 @@ import ../state
 import ./country { Country }
 import ./geometry
 import ./legend { Legend }
+import ./route { Route, StopNumbers }
 import ./town_marker { Halo, TownMarker }
 import ./trails { DraftTrail, Trail }
 
@@ -15,8 +16,10 @@ pub view RoadMap() {
     <svg class="map" viewBox="0 20 680 830" role="group" aria-label="Towns">
       <Country/>
       <Legend/>
+      if state.verdict_shown is none { <Route/> }
       <News/>
       for town in Town.all { <TownMarker town={town}/> }
+      <StopNumbers/>
       <Procession/>
     </svg>
   </Zoomable>

@@ -1,7 +1,8 @@
 import json
 import test_tabs { css, wait }
-import ../helpers { figures, lying_to_marseille, open_after, spend_time }
+import ../helpers { figures, lying_to_marseille, open_after, open_save, spend_time, stops }
 import ../rules/game { Game }
+import ../rules/itinerary { at_fontainebleau, planned, stops_at }
 import ../rules/journey { Journey, Move }
 import ../rules/model
 import ../rules/outlook
@@ -221,4 +222,45 @@ test "on a journey's last days, a card marks her coming to just the towns that s
   }
 
   expect seen.size == 4
+}
+
+test "the map draws her route from where she is, and numbers the stops" {
+  tab = open_save(json.encode(planned(stops_at([:avignon, :lyon]), [:walk(:aix), :walk(:gap)])))
+  paths = List.filled_by(tab.count(css(".route path")), i => {
+    tab.attribute(css(".route path:nth-of-type({i + 1})"), "d") else ""
+  })
+
+  towns: List<Town> = [
+    :gap, :aix, :avignon, :valence, :lyon, :roanne, :moulins, :nevers, :fontainebleau, :paris,
+  ]
+  expect paths[0].starts_with("M580.0 626.0")
+  expect paths[0].ends_with(geometry.along(:aix, :gap, 2.0 / 3.0).text())
+  expect paths[1..] == List.filled_by(9, i => geometry.road_path(towns[i], towns[i + 1]))
+  expect tab.attribute(css(".stop-number", text: "2"), "transform") == "translate(456 449)"
+}
+
+test "a town's card adds it as a stop, once, unless it's Paris" {
+  tab = open_after([])
+  for town in ["Lyon", "Dijon"] {
+    tab.click("Look at {town}")
+    tab.click("Add stop")
+  }
+
+  expect tab.is_disabled("Stop 2") and stops(tab) == ["Lyon", "Dijon"]
+  tab.click("Look at Paris")
+  expect tab.count(css("#prospects button")) == 0
+}
+
+test "a card offers no stop on the road into Paris" {
+  var game = at_fontainebleau()
+  game.moves.push(:walk(:paris))
+  tab = open_save(json.encode(game))
+  tab.click("Look at Orléans")
+  expect tab.count(css("#prospects button")) == 0 and tab.count(css(".route path")) == 1
+}
+
+test "a finished journey has no route or stops, even while it's watched again" {
+  tab = open_save(json.encode(planned(stops_at([:lyon]), List.filled(56, Move.rest(:field)))))
+  if each(false, true) { tab.click("Watch the journey again") }
+  expect tab.count(css(".route, .stop-number, #prospects button")) == 0
 }

@@ -1,4 +1,5 @@
 aside { display: grid; gap: 2px; padding: 8px 12px; border: 1px solid var(--ink); background: var(--paper); font-size: 14px; }
+.heading { display: flex; flex-wrap: wrap; justify-content: space-between; align-items: center; gap: 2px 6px; }
 h2 { margin: 0; font-size: 21px; line-height: 1.1; }
 svg { width: 100%; max-width: 360px; margin-top: 2px; overflow: visible; }
 

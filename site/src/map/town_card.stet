@@ -1,4 +1,5 @@
 // One town's prospects: who lives there, and how excited the news already sent will make them.
+import ../desk/focus
 import ../plans
 import ../rules/almanac
 import ../rules/crowd { Temper }
@@ -22,7 +23,12 @@ pub view TownCard() {
   paid = state.journey.box_office.paid(town)
 
   <aside id="prospects" aria-label="Prospects">
-    <h2>{town.label}</h2>
+    <div class="heading">
+      <h2>{town.label}</h2>
+      if town != :paris and state.verdict_shown is none and state.journey.can_plan() {
+        <StopButton town={town}/>
+      }
+    </div>
     <p>
       if paid > 0 {
         "{paid.with_commas()} of {town.residents.with_commas()} residents have paid. "
@@ -34,6 +40,21 @@ pub view TownCard() {
     <p><b>"{temper.label}: "</b>{describe(temper)}</p>
     <ExcitementChart town={town}/>
   </aside>
+}
+
+view StopButton(town: Town) {
+  position = state.journey.itinerary.position(town)
+
+  <button
+    class="small"
+    disabled={position is not none or state.is_time_passing}
+    on.click={
+      state.plan(:add(town))
+      focus.keep(event)
+    }
+  >
+    if position is some(at) { "Stop {at + 1}" } else { "Add stop" }
+  </button>
 }
 
 const chart_days = 18
