@@ -115,10 +115,13 @@ fn timing(rumor: Rumor, town: Town) -> Text {
 
 fn gain(rumor: Rumor, town: Town) -> Text {
   if rumor.arrival(town) is none { return "" }
-  arrival = outlook.likely_arrival(state.journey, town)
+  arrival = outlook.first_arrival(state.journey, town)
+  hour = arrival.opening_day * hours_per_day
   sent = state.journey.rumors
-  before = talk.in_town(sent, town, arrival * hours_per_day).excitement
-  after = talk.in_town(sent + [rumor], town, arrival * hours_per_day).excitement
+  before = talk.in_town(sent, town, hour).excitement
+  after = talk.in_town(sent + [rumor], town, hour).excitement
   change = if after == before { "either way" } else { "up from {before}%" }
-  " On {almanac.date(arrival)} she’d find it {after}% excited, {change}."
+  finding = "{almanac.date(arrival.opening_day)} she’d find it {after}% excited, {change}."
+  if arrival.opening_day == arrival.day { return " On {finding}" }
+  " She’d come on {almanac.date(arrival.day)} and wait, and on {finding}"
 }

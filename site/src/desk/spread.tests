@@ -1,5 +1,5 @@
 import test_tabs { css }
-import ../helpers { figures, hint, open_after }
+import ../helpers { add_stops, figures, hint, listed, open_after }
 import ../rules/journey { Move }
 import ../rules/publicity { Commission }
 
@@ -86,4 +86,19 @@ test "Paris isn't said to lose more astonishment than it has left" {
   tab = open_after(moves)
   for choice in ["Spread the word", "Gazette", "A monstrous lie"] { tab.click(choice) }
   expect tab.texts(css("#effect strong")) == ["Paris will lose about 78 points of astonishment."]
+}
+
+test "a rumor's forecast is for the morning when her waiting is over, as the list's is" {
+  tab = open_after([:show(8), :buy_hay(8)])
+  add_stops(tab, ["Aix"])
+  tab.type("Waiting in Aix", "Wait 2 days")
+  for choice in ["Spread the word", "Look at Aix"] { tab.click(choice) }
+
+  // The peddler's 20% will have been building for 60 of its 96 hours.
+  expect tab.has_text(
+    css("#effect"),
+    "She’d come on 22 May and wait, and on 24 May she’d find it 53% excited, up from 41%.",
+  )
+  tab.click("Send the peddler")
+  expect listed(tab)[0] == ("Aix 22 May", "53% excited on 24 May")
 }

@@ -36,9 +36,16 @@ view Weather() {
 }
 
 view Roads() {
+  live next = state.journey.route().first()?.hop.to
+
   for town in Town.all.sorted_by(other => other.y) {
     road = state.journey.giraffe.road_to(town) else continue
-    <MoveButton move={:walk(town)} label="To {town.label}" hint={road_hint(town, road)}/>
+    <MoveButton
+      move={:walk(town)}
+      label="To {town.label}"
+      hint={road_hint(town, road)}
+      is_on_route={town == @next}
+    />
   }
 }
 

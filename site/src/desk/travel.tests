@@ -1,5 +1,5 @@
 import test_tabs { css, wait }
-import ../helpers { figures, hint, open_after, spend_time }
+import ../helpers { add_stops, figures, hint, open_after, spend_time }
 import ../rules/journey { Move }
 
 with test_tabs
@@ -112,4 +112,18 @@ test "a wet field does her less good until she has a coat, which then wears" {
   expect hint(tab, "Open field") == "Fatigue 4 → 0"
   spend_time(tab, "Open field")
   expect hint(tab, "A raincoat") == "Hers has 3 days of rain left in it."
+}
+
+test "the next road of her route is marked" {
+  tab = open_after([])
+  marked = css(".move:has(.on-route) b")
+  tab.click("Travel")
+  expect tab.texts(marked) == ["To Arles"]
+  add_stops(tab, ["Lyon", "Dijon"])
+  tab.click("Travel")
+  expect tab.texts(marked) == ["To Aix"]
+  expect tab.attribute("To Aix", "aria-description") == "Her route. 1 day."
+  tab.reload()
+  tab.click("Travel")
+  expect tab.texts(marked) == ["To Aix"]
 }
