@@ -58,15 +58,24 @@ pub fn choose_carrier(other: Carrier) { @carrier = other }
 
 pub fn choose_tale(other: Tale) { @tale = other }
 
-pub live commission = Commission { medium: medium(@carrier, @town), tale: @tale }
+var prefers_her_route = false
 
-fn medium(by: Carrier, bound_for: Town) -> Medium {
-  match by {
-    :peddler => :peddler(bound_for)
-    :handbills => :handbills
-    :gazette => :gazette
+pub fn choose_way(is_her_route: Bool) { @prefers_her_route = is_her_route }
+
+// This is none unless the town is ahead on her route.
+pub live peddler_on_route = state.journey.peddler_on_route(@town)
+
+live medium: Medium = match @carrier {
+  :peddler => if @prefers_her_route and @peddler_on_route is some(peddler) {
+    peddler
+  } else {
+    :peddler(@town)
   }
+  :handbills => :handbills
+  :gazette => :gazette
 }
+
+pub live commission = Commission { medium: @medium, tale: @tale }
 
 // The rumor that's being composed, which the map and the chart show in outline.
 pub live draft: Rumor? = if @tab == :spread and @here is some(from) {
@@ -86,4 +95,5 @@ task start_afresh_in_each_game {
   restart on state.seed
 
   (@chosen_town, @chosen_tab, @carrier, @tale) = (none, none, :peddler, :plain)
+  @prefers_her_route = false
 }

@@ -59,6 +59,8 @@ fn hired(commission: Commission) -> Text {
   tale = commission.tale.label.lower_ascii()
   match commission.medium {
     :peddler(bound_for) => "Sent a peddler to {bound_for.label} with {tale}."
+    :peddler_on_route(_, bound_for) =>
+      "Sent a peddler along her route to {bound_for.label} with {tale}."
     :handbills => "Printed {tale} on handbills."
     :gazette => "Ran {tale} in the gazette."
   }

@@ -11,13 +11,14 @@ fn last_event(moves: [Move]) -> Text {
 fn hire(medium: Medium, tale: Tale) -> Move { :hire(Commission { medium, tale }) }
 
 test last_event {
-  [:show(8)]                      => "Nobody in Marseille came."
-  [:buy_coat]                     => "Had a very long raincoat made."
-  [:rest(:field)]                 => "Rested in a field."
-  [:rest(:stable)]                => "Rested at an inn, with her head in the hayloft."
-  [:rest(:orangery)]              => "Rested among a marquis’s orange trees."
-  [hire(:peddler(:nimes), :tall)] => "Sent a peddler to Nîmes with a tall tale."
-  [hire(:gazette, :plain)]        => "Ran the truth in the gazette."
+  [:show(8)]                                 => "Nobody in Marseille came."
+  [:buy_coat]                                => "Had a very long raincoat made."
+  [:rest(:field)]                            => "Rested in a field."
+  [:rest(:stable)]                           => "Rested at an inn, with her head in the hayloft."
+  [:rest(:orangery)]                         => "Rested among a marquis’s orange trees."
+  [hire(:peddler(:nimes), :tall)]            => "Sent a peddler to Nîmes with a tall tale."
+  [hire(:peddler_on_route([], :aix), :tall)] => "Sent a peddler along her route to Aix with a tall tale."
+  [hire(:gazette, :plain)]                   => "Ran the truth in the gazette."
 }
 
 expect last_event([hire(:handbills, :tall), :rest(:field), :show(4)])

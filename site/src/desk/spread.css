@@ -1,6 +1,7 @@
 .press { display: grid; grid-template-columns: 146px minmax(0, 1fr); gap: 18px; align-items: center; }
 .order { display: grid; gap: 10px; }
 fieldset { display: grid; grid-template-columns: repeat(3, 1fr); gap: 6px; margin: 0; padding: 0; border: 0; }
+.ways { grid-template-columns: 1fr 1fr; }
 
 .choice {
   position: relative;

@@ -3,7 +3,7 @@ import ../art/poster { Poster }
 import ../plans { Carrier }
 import ../rules/almanac
 import ../rules/outlook
-import ../rules/publicity { handbill_reach }
+import ../rules/publicity { Commission, Medium, handbill_reach }
 import ../rules/rumor { Rumor, Tale, hours_per_day }
 import ../rules/talk
 import ../rules/towns { Town }
@@ -29,6 +29,9 @@ pub view Spread(draft: Rumor) {
           }
         </select>
       </label>
+      if plans.carrier == :peddler and plans.peddler_on_route is some(peddler) {
+        <Ways on_route={peddler}/>
+      }
     </div>
   </div>
   <p id="effect">
@@ -78,6 +81,20 @@ view Carriers() {
         hint="Excites up to {peak}%"
         is_chosen={plans.carrier == carrier}
         on.choose={plans.choose_carrier(carrier)}
+      />
+    }
+  </fieldset>
+}
+
+view Ways(on_route: Medium) {
+  <fieldset class="ways" aria-label="Which way he goes">
+    for i, way in [Medium.peddler(plans.town), on_route] key i {
+      <Choice
+        group="way"
+        label={if way == on_route { "Along her route" } else { "By the shortest route" }}
+        hint={words.francs(state.journey.cost(:hire(Commission { medium: way, tale: plans.tale })))}
+        is_chosen={plans.commission.medium == way}
+        on.choose={plans.choose_way(way == on_route)}
       />
     }
   </fieldset>

@@ -1,7 +1,11 @@
+import json
 import test_tabs { css }
-import ../helpers { add_stops, figures, hint, listed, open_after }
+import ../helpers { add_stops, figures, hint, listed, open_after, stops }
+import ../rules/almanac
+import ../rules/game { Game }
 import ../rules/journey { Move }
 import ../rules/publicity { Commission }
+import ../rules/towns { Town }
 
 with test_tabs
 
@@ -101,4 +105,40 @@ test "a rumor's forecast is for the morning when her waiting is over, as the lis
   )
   tab.click("Send the peddler")
   expect listed(tab)[0] == ("Aix 22 May", "53% excited on 24 May")
+}
+
+test "a peddler can follow her route, and later changes to the stops don't affect him" {
+  tab = open_after([:show(8)])
+  add_stops(tab, ["Gap", "Avignon"])
+  expect tab.texts(css(".timetable td > b"))[..4] == ["Aix", "Gap", "Aix", "Avignon"]
+  tab.click("Spread the word")
+  expect tab.is_checked("By the shortest route") and tab.texts(css(".cost")) == ["75 fr"]
+  expect tab.has_text(css("#effect"), "Avignon hears on 22 May,")
+  expect tab.texts(css(".ways small")) == ["75 fr", "225 fr"]
+  tab.click("Along her route")
+  expect tab.texts(css(".cost")) == ["225 fr"] and tab.count(css(".draft path")) == 4
+  expect tab.has_text(css("#effect"), "Avignon hears on 25 May, and is keenest about 30 May.")
+  for label in ["Send the peddler", "Itinerary", "Clear the stops"] { tab.click(label) }
+  tab.reload()
+  expect figures(tab)[1] == "475 fr"
+
+  saved = json.decode<Game>(tab.stored(:local, "game") else panic("nothing is saved"))
+  news = saved.latest().rumors[2]
+  expect [Town.aix, :gap, :avignon]
+      .filter_map(town => news.arrival(town))
+      .map(hour => almanac.date(hour / 24))
+    == ["21 May", "23 May", "25 May"]
+  tab.click("Take it back")
+  expect figures(tab)[1] == "700 fr" and stops(tab) == []
+}
+
+test "only a peddler who's bound for a town ahead can go along her route" {
+  tab = open_after([:show(8)])
+  add_stops(tab, ["Gap", "Marseille"])
+  for choice in ["Spread the word", "Look at Arles", "Along her route"] { tab.click(choice) }
+  expect tab.texts(css(".cost")) == ["250 fr"]
+  (choice, cost) =
+    each(("Look at Toulon", "50 fr"), ("Look at Marseille", "25 fr"), ("Gazette", "600 fr"))
+  tab.press_in(choice, "space")
+  expect not tab.is_visible("Along her route") and tab.texts(css(".cost")) == [cost]
 }

@@ -264,3 +264,11 @@ test "a finished journey has no route or stops, even while it's watched again" {
   if each(false, true) { tab.click("Watch the journey again") }
   expect tab.count(css(".route, .stop-number, #prospects button")) == 0
 }
+
+test "a peddler who doubles back is drawn in one place, on his way back" {
+  roundabout = Commission { medium: :peddler_on_route([:gap], :avignon), tale: :tall }
+  tab = open_after([Move.show(8), :hire(roundabout)] + List.filled(3, Move.rest(:field)))
+  expected = geometry.along(:gap, :aix, 2.0 / 3.0)
+  expect tab.attribute(css(".tone-tall .courier"), "transform") == "translate({expected.text()})"
+  expect tab.count(css(".tone-tall .courier")) == 1 and tab.count(css(".tone-tall .trail")) == 2
+}

@@ -12,7 +12,7 @@ fn tone(rumor: Rumor) -> Literal {
 
 pub view Trail(rumor: Rumor, hour: F64) {
   <g class="tone-{tone(rumor)}" class.faint={rumor.courier == :admirers}>
-    for leg in rumor.legs key leg.to {
+    for i, leg in rumor.legs key i {
       if F64(leg.departs) <= hour < F64(leg.arrives) + fading_hours {
         <LegOfTrail leg={leg} courier={rumor.courier} hour={hour}/>
       }
@@ -23,7 +23,7 @@ pub view Trail(rumor: Rumor, hour: F64) {
 // The roads that a rumor would take, if it were sent.
 pub view DraftTrail(rumor: Rumor) {
   <g class="draft tone-{tone(rumor)}">
-    for leg in rumor.legs key leg.to { <path d={geometry.road_path(leg.from, leg.to)}/> }
+    for i, leg in rumor.legs key i { <path d={geometry.road_path(leg.from, leg.to)}/> }
   </g>
 }
 

@@ -5,7 +5,7 @@ import ./box_office { BoxOffice, Price }
 import ./crowd { Audience, Showing }
 import ./giraffe { Bales, Giraffe, Lodging, Place, cart_bales, coat_days }
 import ./itinerary { Itinerary, Visit }
-import ./publicity { Commission }
+import ./publicity { Commission, Medium }
 import ./rumor { Rumor, hours_per_day }
 import ./talk { Percent }
 import ./towns { Town }
@@ -113,6 +113,14 @@ pub fn Journey.plan(edit self, take planned: Itinerary) {
 }
 
 pub fn Journey.route(self) -> List<Visit> { @itinerary.route(@giraffe.place, :paris) }
+
+// A peddler who'd follow her route until it first reaches a town, or none if that isn't ahead.
+pub fn Journey.peddler_on_route(self, bound_for: Town) -> Medium? {
+  if @town() == bound_for { return none }
+  visits = @route()
+  first = try visits.find_where(visit => visit.hop.to == bound_for)
+  :peddler_on_route(visits[..first].filter_map(visit => visit.stop?.town), bound_for)
+}
 
 // The journey as the player can foresee it, with no rain after the days that are shown.
 pub fn Journey.foreseen(self) -> Journey {

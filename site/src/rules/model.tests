@@ -190,8 +190,35 @@ fn Model.walk(edit self, to: Town) -> Bool {
   true
 }
 
+// He takes the model's own route, so this checks the `via` that the real game gave him.
+fn Model.hire_on_route(edit self, bound_for: Town, tale: Tale) -> Bool {
+  var way = [@from].map(town => town), stages = 0, reports = List<Report>()
+  reports.push(Report { town: @from, hour: @day * 24, courier: :peddler, tale })
+  for town in @route() {
+    stages += roads.between(way[way.size - 1], town)?.stages else panic("there's no such road")
+    if not way.has(town) {
+      reports.push(Report { town, hour: @day * 24 + stages * 12, courier: :peddler, tale })
+    }
+
+    way.push(town)
+    if town == bound_for { break }
+  }
+
+  // If her way is the shortest, he's the same peddler as any other.
+  if way[1..] == roads.route(@from, bound_for).map(hop => hop.to) {
+    return @hire(Commission { medium: :peddler(bound_for), tale })
+  }
+
+  commission = Commission { medium: :peddler_on_route(way, bound_for), tale }
+  if @hired_today.has(commission) or not @pay(25 * stages) { return false }
+  @hired_today.push(commission)
+  @reports += reports
+  true
+}
+
 fn Model.hire(edit self, commission: Commission) -> Bool {
   (courier, francs, towns) = match commission.medium {
+    :peddler_on_route(_, to) => return @hire_on_route(to, commission.tale)
     :peddler(to) => {
       on_the_way = roads.route(@from, to).map(hop => hop.from) + [to]
       (Courier.peddler, 25 * max(1, roads.distance(@from, to)), on_the_way)
@@ -304,7 +331,9 @@ fn play_out(seed: Int, makes_plans: Bool, before_move: fn(Journey)) -> Journey {
   var rng = random.stream(seed, 1)
   model.tell([:marseille, :aix], :sailors, :plain, -4)
   while model.ending is none {
-    while makes_plans and rng.below(4) == 0 {
+    // Stops all the way leave her no time for Paris, so half of these journeys plan only near it.
+    is_planning = makes_plans and (seed % 2 == 0 or roads.distance(model.to, :paris) <= 4)
+    while is_planning and rng.below(4) == 0 {
       revision = any_revision(edit rng, model)
       var revised = copy journey.itinerary
       revised.revise(revision)
@@ -313,7 +342,16 @@ fn play_out(seed: Int, makes_plans: Bool, before_move: fn(Journey)) -> Journey {
       expect (revision, journey.itinerary.stops) == (revision, model.stops)
     }
 
-    move = likely_move(edit rng, model)
+    var move = likely_move(edit rng, model)
+    if is_planning and model.walked == 0 and model.to != :paris and rng.below(4) == 0 {
+      town = model.route()[rng.below(min(6, model.route().size))]
+      peddler = journey.peddler_on_route(town)
+      expect (peddler is none) == (town == model.to)
+      if peddler is some(medium) {
+        move = :hire(Commission { medium, tale: Tale.all[rng.below(3)] })
+      }
+    }
+
     was_in = journey.town()
     is_allowed = model.play(move)
     expect (move, journey.allows(move)) == (move, is_allowed)
@@ -337,6 +375,12 @@ fn play_out(seed: Int, makes_plans: Bool, before_move: fn(Journey)) -> Journey {
 
     expect Town.all.map(town => journey.box_office.paid(town)) == model.paid
     expect journey.astonishment() == model.astonishment()
+    if move is :hire(_) and journey.rumors.last() is some(sent) {
+      heard = Town.all.filter_map(town => sent.arrival(town).map(hour => (town, hour)))
+      reports = model.reports[model.reports.size - heard.size..]
+      expect heard
+        == reports.sorted_by(report => Int(report.town)).map(report => (report.town, report.hour))
+    }
   }
 
   journey
@@ -353,6 +397,10 @@ test "the journeys with stops wait in them, double back and come to Paris" {
   expect moments.count(journey => journey.route().any(visit => visit.hop.to == journey.town()))
     >= 100
   expect moments.count(journey => not journey.can_plan()) >= 5
+
+  // Some peddlers double back too.
+  rumors = moments.filter_map(journey => journey.rumors.last())
+  expect rumors.count(rumor => rumor.legs.any(leg => rumor.arrival(leg.to) != leg.arrives)) >= 20
 }
 
 test "the journeys that are compared meet every courier and both endings" {

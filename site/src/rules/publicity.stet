@@ -1,7 +1,7 @@
 // The rumors that money can buy, and the ones that start by themselves.
 import json { Json }
 import ./crowd { Mood, Showing }
-import ./roads
+import ./roads { Hop }
 import ./rumor { Courier, Rumor, Tale, hours_per_day }
 import ./talk
 import ./towns { Town }
@@ -12,16 +12,28 @@ pub const handbill_reach = 6
 // This is more stages than lie between any two towns.
 const whole_kingdom = 99
 
-pub type Medium = peddler(bound_for: Town) | handbills | gazette
+// A peddler who goes along her route takes his own copy of the stops that come before his town.
+pub type Medium =
+  | peddler(bound_for: Town)
+  | peddler_on_route(via: List<Town>, bound_for: Town)
+  | handbills
+  | gazette
 
 pub data Commission { medium: Medium, tale: Tale }
 pub Commission is Json
 
-pub fn Medium.needs_printer(self) -> Bool { self is not :peddler(_) }
+pub fn Medium.needs_printer(self) -> Bool { self is :handbills | :gazette }
+
+fn way_via(from: Town, via: [Town], bound_for: Town) -> List<Hop> {
+  roads.route_through([from] + via + [bound_for])
+}
 
 pub fn Medium.cost(self, from: Town) -> Int {
   match self {
     :peddler(bound_for) => peddler_fee_per_stage * max(1, roads.distance(from, bound_for))
+    :peddler_on_route(via, bound_for) => {
+      peddler_fee_per_stage * max(1, way_via(from, via, bound_for).sum(hop => hop.stages()))
+    }
     :handbills => 350
     :gazette => 600
   }
@@ -30,6 +42,7 @@ pub fn Medium.cost(self, from: Town) -> Int {
 pub fn Commission.rumor(self, from: Town, hour: Int) -> Rumor {
   match @medium {
     :peddler(bound_for) => Rumor(:peddler, @tale, from, hour, roads.route(from, bound_for))
+    :peddler_on_route(via, bound_for) => Rumor(:peddler, @tale, from, hour, way_via(from, via, bound_for))
     :handbills => Rumor(:handbills, @tale, from, hour, roads.fan_out(from, handbill_reach))
     :gazette => Rumor(:gazette, @tale, from, hour, roads.fan_out(from, whole_kingdom))
   }

@@ -102,6 +102,13 @@ pub fn route(from: Town, to: Town) -> List<Hop> {
   route(from, hop.from) + [hop]
 }
 
+// The shortest route between each of these towns and the next. It may double back.
+pub fn route_through(towns: [Town]) -> List<Hop> {
+  var hops = List<Hop>()
+  for i in 1..towns.size { hops.extend(route(towns[i - 1], towns[i])) }
+  hops
+}
+
 // The shortest routes to every town within `reach` stages, with the nearest towns first.
 pub fn fan_out(origin: Town, reach: Int) -> List<Hop> {
   Town.all

@@ -71,12 +71,15 @@ pub fn Rumor.new(courier: Courier, tale: Tale, origin: Town, sent: Int, route: [
 
 fn Rumor.carry(edit self, hop: Hop) {
   road = roads.between(hop.from, hop.to) else return
-  departs = @arrival(hop.from) else return
+
+  // A courier who has doubled back goes on from his latest visit, and not from his first.
+  latest = @legs.last_where(leg => leg.to == hop.from)?.arrives
+  departs = latest else @arrival(hop.from) else return
   arrives = departs + road.stages * @courier.pace
   @legs.push(Leg { from: hop.from, to: hop.to, departs, arrives })
 }
 
-// The hour at which a town hears this, or none if it never will.
+// The hour at which a town first hears this, or none if it never will.
 pub fn Rumor.arrival(self, town: Town) -> Int? {
   claim (result is none) == (town != @origin and every leg in @legs { leg.to != town })
   claim if result is some(hour) {

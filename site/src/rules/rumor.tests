@@ -23,3 +23,11 @@ test "news takes the shortest road" (courier: Courier, origin: Town, town: Town)
   rumor = Rumor(courier, :plain, origin, 0, roads.fan_out(origin, 99))
   expect rumor.arrival(town) == roads.distance(origin, town) * courier.pace
 }
+
+test "a peddler who doubles back walks every stage, and a town hears when he first comes" {
+  way = roads.route_through([:marseille, :gap, :marseille, :arles])
+  rumor = Rumor(:peddler, :plain, :marseille, 0, way)
+  expect rumor.legs.map(leg => leg.arrives) == [12, 48, 84, 96, 120]
+  expect [Town.marseille, :aix, :gap, :arles].map(town => rumor.arrival(town) else -1)
+    == [0, 12, 48, 120]
+}
