@@ -121,7 +121,7 @@ test "a rich journey that Paris has tired of falls short only in astonishment" {
   expect tab.texts(css("#reckoning dd"))
     == ["4,588 fr", "Goal: 4,000 fr", "8%", "Goal: 75%", "367", "Your best: 367"]
   expect tab.texts(css(".short dt")) == ["× Astonishment"]
-  expect tab.texts(css("#date > *")) == ["0 days left", "16 July"]
+  expect tab.texts(css("#date > *")) == ["Date", "16 July"]
 }
 
 test "a poor one falls short in both" {

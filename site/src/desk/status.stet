@@ -8,16 +8,19 @@ import ../words
 pub view Status() {
   journey = state.journey
   animal = journey.giraffe
-  days_left = max(0, last_day - journey.day)
+  is_under_way = journey.ending is none
+  date_name = if is_under_way { "{words.days(last_day - journey.day)} left" } else { "Date" }
 
   <dl>
-    <Figure id="date" name="{words.days(days_left)} left">{almanac.date(journey.day)}</Figure>
+    <Figure id="date" name={date_name}>{almanac.date(journey.day)}</Figure>
     <Figure id="purse" name="Purse">{words.francs(journey.purse)}</Figure>
-    <Figure id="hay" name="Hay" is_alarming={animal.hay == 0}>{words.bales(animal.hay)}</Figure>
+    <Figure id="hay" name="Hay" is_alarming={is_under_way and animal.hay == 0}>
+      {words.bales(animal.hay)}
+    </Figure>
     <Figure
       id="fatigue"
       name={if animal.is_tired() { "Tired" } else { "Fatigue" }}
-      is_alarming={animal.is_tired()}
+      is_alarming={is_under_way and animal.is_tired()}
     >
       "{animal.fatigue}"
       <Gauge level={animal.fatigue} mark={tired_at} most={most_fatigue}/>

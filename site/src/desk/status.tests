@@ -22,3 +22,10 @@ test "each gauge marks the level that matters, and her last bale is no cause for
   expect tab.attribute(css("#astonishment .mark"), "style") == "left: 75%;"
   expect figures(tab)[2] == "1 bale" and tab.count(css(".alarming")) == 0
 }
+
+test "a finished journey shows no days left, and nothing in red" {
+  (days, name, alarms) = each((55, "1 day left", 2), (56, "Date", 0))
+  tab = open_after(List.filled(52, Move.rest(:field)) + List.filled(days - 52, Move.show(8)))
+  expect figures(tab)[2] == "0 bales" and tab.is_visible("Tired")
+  expect tab.texts(css("#date dt")) == [name] and tab.count(css(".alarming")) == alarms
+}
