@@ -3,10 +3,10 @@
 .frame { border: 4px double var(--ink); background: var(--land); }
 .frame :global(.zoomable-buttons) { inset: 8px auto auto 8px; flex-direction: column; }
 
-/* In one column, the town's card goes last, so that the map is next to the controls. */
+/* In one column, the town's card is directly under the map, and the desk goes last. */
 @media (width < 980px) {
   .atlas { display: contents; }
-  .overview, .frame { order: -1; }
+  .overview, .frame, .inset { order: -1; }
 }
 
 /* The map is as tall as the window, unless that would leave the desk too narrow. */

@@ -1,8 +1,9 @@
 import json
 import test_tabs { BrowserTab, css, open_tab, wait }
-import ./helpers { figures, open_after }
+import ./helpers { figures, listed_dates, open_after, open_save, stops }
 import ./rules/almanac
 import ./rules/game { Game }
+import ./rules/itinerary { Stop, planned }
 import ./rules/journey { Journey }
 import ./rules/model
 import ./rules/outlook
@@ -65,14 +66,37 @@ test "a save that can't be read gives a new journey" {
   expect figures(tab)[..2] == ["20 May", "0 fr"]
 }
 
-test "every tab fits a phone" {
+test "every tab fits a phone, and the narrowest desk that's beside the map" {
   tab = open_after([:show(8)])
-  tab.resize(360, 740)
+  tab.resize(each(320, 360, 980), 740)
   for name in ["Show her", "Spread the word", "Travel", "Itinerary", "Accounts"] {
     tab.click(name)
     expect not tab.overflows_horizontally(css("html"))
     expect not tab.overflows_horizontally(css("[role=tablist]"))
   }
+}
+
+test "on a phone, the card is under the map and adds a stop, and the legend can be read" {
+  tab = open_save(`{"seed":1827,"moves":[{"show":8}]}`)
+  tab.resize(390, 800)
+  (map, card) = (tab.bounding_box(css(".frame")), tab.bounding_box(css("#prospects")))
+  expect 0.0 <= card.y - (map.y + map.height) <= 10.0
+  expect tab.bounding_box(css(".legend text", text: "The truth")).height >= 14.0
+  tab.click("Add stop")
+  expect stops(tab) == ["Avignon"] and not tab.overflows_horizontally(css(".timetable"))
+}
+
+test "a route that crosses France between each of 23 stops is listed whole, and fits a phone" {
+  set_time_limit(120s)
+  towns = Town.all.filter(town => town != :paris).sorted_by(town => town.y)
+  zigzag = List.filled_by(23, i => towns[if i % 2 == 0 { i / 2 } else { 22 - i / 2 }])
+  game = planned(zigzag.map(town => Stop { town, waiting: 7, showings: 3 }))
+  tab = open_save(json.encode(game))
+  tab.resize(each(320, 390), 800)
+  dates = listed_dates(tab)
+  expect stops(tab).size == 23 and not tab.is_visible("Add the stop")
+  expect dates.size == game.latest().route().size and dates[dates.size - 1].ends_with("1829, late")
+  for box in ["html", ".timetable", ".stops"] { expect not tab.overflows_horizontally(css(box)) }
 }
 
 test "random clicking breaks nothing" {

@@ -4,7 +4,7 @@ const tones: List<(Literal, Text)> = [
 ]
 
 pub view Legend() {
-  <g transform="translate(506 32)">
+  <g class="legend">
     <rect width="162" height="171"/>
     for row, (tone, name) in tones key row {
       <circle class="swatch tone-{tone}" cx="20" cy={18 + row * 19} r="6.5"/>
