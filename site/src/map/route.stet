@@ -27,7 +27,11 @@ pub view Route() {
 
 pub view StopNumbers() {
   for i, stop in state.journey.itinerary.stops key stop.town {
-    <g class="stop-number" transform="translate({stop.town.x} {stop.town.y - 21})" aria-hidden="true">
+    <g
+      class="stop-number"
+      transform="translate({stop.town.x} {stop.town.y - 21})"
+      aria-hidden="true"
+    >
       <circle r="11"/>
       <text y="5.5">"{i + 1}"</text>
     </g>

@@ -8,15 +8,20 @@ import ./journey { Journey, Move }
 pub data Game { seed: Int, moves: List<Move> = [], itinerary: Itinerary = Itinerary() }
 pub Game is Json
 
-// The journey just before the move that took up `day`, but with the stops that are left now. A move
-// that the rules refuse is passed over.
-pub fn Game.on_day(self, day: Int) -> Journey {
-  var journey = Journey(@seed)
-  for move in @moves {
+// The journey just before the move that took up `day`. A move that the rules refuse is passed over.
+fn play_again(seed: Int, moves: [Move], day: Int) -> Journey {
+  var journey = Journey(seed)
+  for move in moves {
     if journey.day == day and move.takes_a_day() and journey.allows(move) { break }
     journey.play(move) catch _ { continue }
   }
 
+  journey
+}
+
+// Whatever the day, this has the stops that are left now.
+pub fn Game.on_day(self, day: Int) -> Journey {
+  var journey = play_again(@seed, @moves, day)
   journey.plan(@itinerary)
   journey
 }
@@ -38,6 +43,13 @@ pub fn Game.play(edit self, move: Move) {
 
 // Planning isn't a move, so it's never taken back, and never hides a purchase that can be.
 pub fn Game.plan(edit self, revision: Revision) {
+  claim @seed == old @seed and @moves == old @moves
+
+  // It never moves her, or changes the purse, the date or any news.
+  spec before = (old self).latest()
+  claim @latest().giraffe == before.giraffe and @latest().purse == before.purse
+  claim @latest().day == before.day and @latest().rumors == before.rumors
+
   if @latest().can_plan() { @itinerary.revise(revision) }
 }
 
@@ -46,7 +58,7 @@ pub fn Game.can_take_back(self) -> Bool { @moves.last() is some(move) and not mo
 
 pub fn Game.take_back(edit self) {
   // Only the latest purchase is undone, and never a day.
-  claim @seed == old @seed
+  claim @seed == old @seed and @itinerary == old @itinerary
   claim if (old @moves).last() is some(:buy_hay(_) | :buy_coat | :hire(_)) {
     @moves == (old @moves)[..old @moves.size - 1]
   } else {

@@ -67,6 +67,10 @@ pub type Journey {
   } else {
     0 <= @day <= 56
   }
+  // There are no stops once she's on a road into Paris, or the journey has ended.
+  claim if @ending is not none or @giraffe.place is :in_town(:paris) | :on_road(_, :paris, _) {
+    @itinerary.stops.is_empty()
+  }
   // However often she's shown in a town, its crowds add up to no more than the tickets sold there.
   claim every town: Town {
     @journal.sum(entry => entry.crowd_in(town)) <= @box_office.paid(town)
@@ -109,10 +113,29 @@ pub fn Journey.can_plan(self) -> Bool {
 }
 
 pub fn Journey.plan(edit self, take planned: Itinerary) {
+  claim identical(self, Journey { ..old self, itinerary: @itinerary })
+  claim @itinerary == if @can_plan() { planned } else { old @itinerary }
+
   if @can_plan() { @itinerary = planned }
 }
 
-pub fn Journey.route(self) -> List<Visit> { @itinerary.route(@giraffe.place, :paris) }
+pub fn Journey.route(self) -> List<Visit> {
+  // Whatever is planned and wherever she has walked, it's an unbroken chain of roads from where she
+  // is, through every stop in order, that reaches Paris at its end and not before.
+  spec reached = if @itinerary.stops.first() is some(first) and @town() == first.town {
+    1
+  } else {
+    0
+  }
+
+  claim itinerary.runs(result, @giraffe.place, :paris)
+  claim itinerary.stops_of(result) == @itinerary.stops[reached..]
+    and itinerary.stops_in_their_towns(result)
+  claim result.is_empty() == (@giraffe.place == :in_town(:paris))
+  claim every i in 0..result.size { (result[i].hop.to == :paris) == (i == result.size - 1) }
+
+  @itinerary.route(@giraffe, :paris)
+}
 
 // A peddler who'd follow her route until it first reaches a town, or none if that isn't ahead.
 pub fn Journey.peddler_on_route(self, bound_for: Town) -> Medium? {
@@ -271,17 +294,43 @@ pub fn Journey.play(edit self, move: Move) {
     @purse <= old @purse
   }
 
+  // A move only touches the stop that she's in, until they're all dropped.
+  spec stops = old @itinerary.stops
+  claim if succeeds and @can_plan() {
+    if stops.first() is some(first) and old @town() == first.town {
+      match move {
+        :walk(_) => @itinerary.stops == stops[1..]
+        else => @itinerary.stops.size == stops.size
+          and @itinerary.stops[1..] == stops[1..]
+          and @itinerary.stops[0].town == first.town
+          and @itinerary.stops[0].waiting
+            == max(0, first.waiting - (if move is :rest(_) { 1 } else { 0 }))
+          and @itinerary.stops[0].showings
+            == max(0, first.showings - (if move is :show(_) { 1 } else { 0 }))
+      }
+    } else {
+      @itinerary.stops == stops
+    }
+  }
+
   if @refusal(move) is some(refusal) { fail refusal }
 
   var entry = Entry { day: @day, place: @giraffe.place, move, francs: -@cost(move) }
   match move {
     :show(price) => {
       showing = @showing(@here(), price)
+      @itinerary.count_showing(@giraffe.place)
       @hold(showing)
       entry = Entry { ..entry, francs: showing.profit(), showing }
     }
-    :walk(to) => @giraffe.walk(to, @is_raining())
-    :rest(lodging) => @giraffe.rest(lodging, @is_raining())
+    :walk(to) => {
+      if to == :paris { @itinerary.revise(:clear) } else { @itinerary.walk_out_of(@giraffe.place) }
+      @giraffe.walk(to, @is_raining())
+    }
+    :rest(lodging) => {
+      @itinerary.count_rest(@giraffe.place)
+      @giraffe.rest(lodging, @is_raining())
+    }
     :buy_hay(bales) => @giraffe.load_hay(bales)
     :buy_coat => @giraffe.put_on_new_coat()
     :hire(commission) => @rumors.push(commission.rumor(@here(), @hour()))
@@ -290,19 +339,6 @@ pub fn Journey.play(edit self, move: Move) {
   @purse += entry.francs
   @journal.push(entry)
   if move.takes_a_day() { @end_day() }
-  @keep_up_with(move, entry.place)
-}
-
-// `place` is where she was before the move.
-fn Journey.keep_up_with(edit self, move: Move, place: Place) {
-  match move {
-    :show(_) => @itinerary.count_showing(place)
-    :rest(_) => @itinerary.count_rest(place)
-    :walk(_) => @itinerary.walk_out_of(place)
-    :buy_hay(_) | :buy_coat | :hire(_) => {}
-  }
-
-  if not @can_plan() { @itinerary = Itinerary() }
 }
 
 pub fn Move.takes_a_day(self) -> Bool { self is :show(_) | :walk(_) | :rest(_) }
@@ -327,5 +363,5 @@ fn Journey.end_day(edit self) {
 
   is_in_paris = @town() == :paris
   @day += 1
-  if @day >= last_day and not is_in_paris { @ending = :too_late }
+  if @day >= last_day and not is_in_paris { (@ending, @itinerary) = (:too_late, Itinerary()) }
 }

@@ -38,7 +38,7 @@ pub fn goes_hungry(journey: Journey, to: Town) -> Bool {
 }
 
 fn shortest_way(journey: Journey, town: Town) -> List<Visit> {
-  Itinerary().route(journey.giraffe.place, town)
+  Itinerary().route(journey.giraffe, town)
 }
 
 fn stages_left(journey: Journey, way: [Visit]) -> Int {
@@ -121,12 +121,13 @@ pub fn timetable(journey: Journey) -> List<Arrival> {
 
 // A town off the route is dated as if she left for it now, by the shortest way.
 pub fn first_arrival(journey: Journey, town: Town) -> Arrival {
-  if journey.town() == town {
-    return Arrival { town, day: journey.day, opening_day: journey.day }
+  seen = journey.foreseen()
+  if seen.town() == town {
+    return Arrival { town, day: seen.day, opening_day: seen.day }
   }
 
-  if timetable(journey).first_where(arrival => arrival.town == town) is some(first) { return first }
-  arrivals(journey, none, shortest_way(journey, town)).last() else panic("she isn't there yet")
+  if timetable(seen).first_where(arrival => arrival.town == town) is some(first) { return first }
+  arrivals(seen, none, shortest_way(seen, town)).last() else panic("she isn't there yet")
 }
 
 pub fn likely_arrival(journey: Journey, town: Town) -> Int { first_arrival(journey, town).day }
@@ -173,7 +174,7 @@ pub proof fn no_forecast_gives_away_the_weather(one: Journey, other: Journey, to
   require identical(one.foreseen(), other.foreseen())
 
   claim timetable(one) == timetable(other)
-  claim first_arrival(one, town) == first_arrival(other, town)
+  claim if first_arrival(one, town) returns arrival { arrival == first_arrival(other, town) }
   claim likely_arrival(one, town) == likely_arrival(other, town)
   claim stages_before_tiring(one, town) == stages_before_tiring(other, town)
   claim goes_hungry(one, town) == goes_hungry(other, town)

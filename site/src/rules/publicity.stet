@@ -42,7 +42,8 @@ pub fn Medium.cost(self, from: Town) -> Int {
 pub fn Commission.rumor(self, from: Town, hour: Int) -> Rumor {
   match @medium {
     :peddler(bound_for) => Rumor(:peddler, @tale, from, hour, roads.route(from, bound_for))
-    :peddler_on_route(via, bound_for) => Rumor(:peddler, @tale, from, hour, way_via(from, via, bound_for))
+    :peddler_on_route(via, bound_for) =>
+      Rumor(:peddler, @tale, from, hour, way_via(from, via, bound_for))
     :handbills => Rumor(:handbills, @tale, from, hour, roads.fan_out(from, handbill_reach))
     :gazette => Rumor(:gazette, @tale, from, hour, roads.fan_out(from, whole_kingdom))
   }

@@ -97,9 +97,39 @@ fn last_hop(origin: Town, to: Town) -> Hop? {
   Hop { from, to }
 }
 
-pub fn route(from: Town, to: Town) -> List<Hop> {
+fn find_route(from: Town, to: Town) -> List<Hop> {
   hop = last_hop(from, to) else return []
-  route(from, hop.from) + [hop]
+  find_route(from, hop.from) + [hop]
+}
+
+const routes = Town.all.map(from => Town.all.map(to => find_route(from, to)))
+
+// Whether these are an unbroken chain of roads between two towns, that doesn't pass through Paris.
+fn leads(hops: [Hop], from: Town, to: Town) -> Bool {
+  if hops.is_empty() { return from == to }
+  if from == to or hops[0].from != from or hops[hops.size - 1].to != to { return false }
+  for i in 1..hops.size {
+    if hops[i].from != hops[i - 1].to or hops[i].from == :paris { return false }
+  }
+
+  hops.all(hop => between(hop.from, hop.to) is not none)
+}
+
+// The build tries every pair of towns, so a new road that made Paris a short cut would be noticed.
+const every_route_leads =
+  Town.all.all(from => Town.all.all(to => leads(routes[Int(from)][Int(to)], from, to)))
+
+pub fn route(from: Town, to: Town) -> List<Hop> {
+  claim result.is_empty() == (from == to)
+  claim result.is_empty() or (result[0].from == from and result[result.size - 1].to == to)
+  claim every hop in result { between(hop.from, hop.to) is not none }
+  claim every i in 1..result.size {
+    result[i].from == result[i - 1].to and result[i].from != :paris
+  }
+
+  prove every_route_leads
+  prove leads(routes[Int(from)][Int(to)], from, to)
+  routes[Int(from)][Int(to)]
 }
 
 // The shortest route between each of these towns and the next. It may double back.
