@@ -4,9 +4,14 @@ import ../helpers {
   add_stops, card_date, figures, listed, listed_dates, open_after, open_save, progress, spend_time,
   stops,
 }
+import ../rules/almanac
 import ../rules/game { Game }
 import ../rules/itinerary { at_fontainebleau }
-import ../rules/journey { Move }
+import ../rules/journey { Journey, Move }
+import ../rules/model
+import ../rules/outlook { plain_timetable }
+import ../rules/talk
+import ../rules/towns { Town }
 
 with test_tabs
 
@@ -144,6 +149,19 @@ test "stops can be reordered, removed and cleared, and the focus isn't lost" {
   }
 }
 
+test "a stop can be dragged to a new place, or put there by two taps" {
+  tab = open_after([])
+  add_stops(tab, ["Aix", "Gap", "Lyon"])
+  if each(true, false) {
+    tab.drag("Move Lyon", "Move Aix")
+  } else {
+    tab.click("Move Lyon")
+    tab.click("Move Aix")
+  }
+
+  expect stops(tab) == ["Lyon", "Aix", "Gap"]
+}
+
 test "the stops and the dates stand still while a day is being watched" {
   tab = open_after([])
   add_stops(tab, ["Marseille"])
@@ -173,4 +191,39 @@ test "two tabs share the stops, and one that has missed a save only catches up" 
 
   expect first.stored(:local, "game") == json.encode(unseen)
   expect stops(first) == ["Lyon"] and stay_in(first, "Lyon") == ("0", "1")
+}
+
+fn line_due(journey: Journey, town: Town, day: Int, opening_day: Int) -> (Text, Text) {
+  late = if day > 56 { ", late" } else { "" }
+  var finding = "{talk.in_town(journey.rumors, town, opening_day * 24).excitement}% excited"
+  if opening_day > day { finding += " on {almanac.date(opening_day)}" }
+  if town == :paris {
+    finding += ", {talk.astonishment(journey.rumors, day * 24)}% astonished"
+  }
+
+  ("{town.label} {almanac.date(day)}{late}", finding)
+}
+
+test "through random journeys with stops, the list, the cards and Travel follow a plain estimate" {
+  set_time_limit(120s)
+  seed = each(0..4)
+  tab = open_after([])
+  for moments in model.planned_moments(seed).chunks(10) {
+    journey = moments[0]
+    if journey.town() == :paris { break }
+    moves = journey.journal.map(entry => entry.move)
+    tab.store(:local, "game", json.encode(Game { seed, moves, itinerary: journey.itinerary }))
+    lines = plain_timetable(journey)
+    expect listed(tab) == lines.map(((town, day, opening)) => line_due(journey, town, day, opening))
+
+    (next, date, _) = lines[0]
+    if date < journey.day + 18 {
+      expect card_date(tab, next.label) == "She’d come about {almanac.date(date)}"
+    }
+
+    in_paris = lines[lines.size - 1].1
+    said = if in_paris > 56 { " {in_paris - 56} day" } else { " {almanac.date(in_paris)}." }
+    expect progress(tab).contains(said)
+    expect tab.texts(css(".move:has(.on-route) b")) == ["To {next.label}"]
+  }
 }
