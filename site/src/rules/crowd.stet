@@ -3,6 +3,7 @@ import ./box_office { BoxOffice, Price, sous_per_franc }
 import ./rumor { Tale }
 import ./talk { Percent, Talk }
 import ./towns { Town }
+import ./wagons { Trip }
 
 // `curiosity` is the percentage who'd come without having heard a word, and `wrath` is a
 // percentage of the usual anger.
@@ -50,7 +51,7 @@ fn Audience.anger(self, price: Price) -> Percent {
   min(100, @talk.expects.letdown * @temper.wrath * (100 + 2 * dearness) / 30_000)
 }
 
-// The sums are in francs.
+// The sums are in francs, and `crowd` includes any who came by wagon.
 pub data Showing {
   town: Town,
   price: Price,
@@ -59,9 +60,21 @@ pub data Showing {
   mood: Mood,
   takings: Int,
   refunds: Int,
+  trip: Trip? = none,
 }
 
-pub fn Showing.profit(self) -> Int { @takings - @refunds }
+pub fn Showing.passengers(self) -> Int { @trip?.passengers else 0 }
+
+pub fn Showing.wagon_cost(self) -> Int { @trip?.cost else 0 }
+
+// This is a loss if the wagons cost more than is left after the refunds.
+pub fn Showing.profit(self) -> Int { @takings - @refunds - @wagon_cost() }
+
+fn Showing.new(town: Town, price: Price, crowd: Int, anger: Percent, trip: Trip?) -> Showing {
+  mood = mood_of(anger)
+  takings = crowd * price / sous_per_franc
+  Showing { town, price, crowd, anger, mood, takings, refunds: takings * mood.refunds / 100, trip }
+}
 
 pub fn Audience.showing(self, box_office: BoxOffice, price: Price) -> Showing {
   claim result.town == @town and result.price == price
@@ -73,9 +86,14 @@ pub fn Audience.showing(self, box_office: BoxOffice, price: Price) -> Showing {
 
   crowd = box_office.newcomers(@town, @willing(price))
   anger = if crowd == 0 { 0 } else { @anger(price) }
-  mood = mood_of(anger)
-  takings = crowd * price / sous_per_franc
-  Showing { town: @town, price, crowd, anger, mood, takings, refunds: takings * mood.refunds / 100 }
+  Showing(@town, price, crowd, anger, none)
+}
+
+// This showing, once wagons have brought as many as they hold of the crowd that she'd draw `away`.
+// A crowd of nobody has no anger, so it never sets the mood.
+pub fn Showing.joined_by(self, away: Showing, cost: Int) -> Showing {
+  trip = Trip { town: away.town, cost, passengers: min(away.crowd, wagons.seats) }
+  Showing(@town, @price, @crowd + trip.passengers, max(@anger, away.anger), trip)
 }
 
 pub proof fn excitement_never_shrinks_a_crowd(calm: Audience, excitement: Percent, price: Price) {
