@@ -29,7 +29,7 @@ pub table expectation(tale: Tale) -> Str {
 pub fn event(entry: Entry) -> Text {
   if entry.showing is some(showing) { return showed(showing) }
   match entry.move {
-    :show(_) => panic("a showing is always recorded with its crowd")
+    :show(_) | :show_with_wagons(_, _) => panic("a showing is always recorded with its crowd")
     :walk(to) => "Walked toward {to.label}."
     :rest(lodging) => rested(lodging)
     :buy_hay(count) => "Bought {bales(count)} of hay."

@@ -65,6 +65,8 @@ pub data Showing {
 
 pub fn Showing.passengers(self) -> Int { @trip?.passengers else 0 }
 
+pub fn Showing.on_foot(self) -> Int { @crowd - @passengers() }
+
 pub fn Showing.wagon_cost(self) -> Int { @trip?.cost else 0 }
 
 // This is a loss if the wagons cost more than is left after the refunds.

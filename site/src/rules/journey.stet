@@ -9,12 +9,14 @@ import ./publicity { Commission, Medium }
 import ./rumor { Rumor, hours_per_day }
 import ./talk { Percent }
 import ./towns { Town }
+import ./wagons
 
 pub const coat_price = 140
 
 // Showing, walking and resting each take a day, and the other moves take no time.
 pub type Move =
   | show(Price)
+  | show_with_wagons(price: Price, to: Town)
   | walk(Town)
   | rest(Lodging)
   | buy_hay(Bales)
@@ -23,12 +25,21 @@ pub type Move =
 
 pub Move is Json
 
+pub fn Move.showing(price: Price, wagons_to: Town?) -> Move {
+  if wagons_to is some(to) { :show_with_wagons(price, to) } else { :show(price) }
+}
+
+fn Move.wagons_to(self) -> Town? {
+  if self is :show_with_wagons(_, to) { to } else { none }
+}
+
 pub table Refusal | reason: Str {
   ended           | "The journey is over."
   in_paris        | "Paris is waiting to see her."
   tired           | "She’s tired, and won’t take another step."
   no_road         | "No road leads there."
   out_of_town     | "There’s nothing out here but fields."
+  no_wagons       | "No wagons go there from here."
   no_printer      | "Only a city has a printer."
   no_orangery     | "Only a city has one."
   already_sent    | "That’s on its way."
@@ -40,8 +51,11 @@ pub table Refusal | reason: Str {
 // A line of the accounts. `place` is where she was before the move.
 pub data Entry { day: Int, place: Place, move: Move, francs: Int, showing: Showing? = none }
 
-spec fn Entry.crowd_in(self, town: Town) -> Int {
-  if @showing is some(showing) and showing.town == town { showing.crowd } else { 0 }
+// How many of a town's own people paid, whether they walked or came by wagon.
+spec fn Entry.crowd_from(self, town: Town) -> Int {
+  showing = @showing else return 0
+  on_foot = if showing.town == town { showing.crowd - showing.passengers() } else { 0 }
+  on_foot + (if showing.trip?.town == town { showing.passengers() } else { 0 })
 }
 
 pub type Ending = presented(astonishment: Percent) | too_late
@@ -71,9 +85,9 @@ pub type Journey {
   claim if @ending is not none or @giraffe.place is :in_town(:paris) | :on_road(_, :paris, _) {
     @itinerary.stops.is_empty()
   }
-  // However often she's shown in a town, its crowds add up to no more than the tickets sold there.
+  // However often a town's people come, and wherever to, they add up to no more than its tickets.
   claim every town: Town {
-    @journal.sum(entry => entry.crowd_in(town)) <= @box_office.paid(town)
+    @journal.sum(entry => entry.crowd_from(town)) <= @box_office.paid(town)
   }
   // The rest bind every method, even one that's added later. No town forgets who has paid.
   claim every method {
@@ -179,9 +193,22 @@ pub fn Journey.astonishment(self) -> Percent {
 }
 
 // What would come of showing her there today.
-pub fn Journey.showing(self, town: Town, price: Price) -> Showing {
-  claim result == @audience_this_morning(town).showing(@box_office, price)
+pub fn Journey.showing(self, town: Town, price: Price, wagons_to: Town? = none) -> Showing {
+  spec at_home = @audience_this_morning(town).showing(@box_office, price)
+  claim if wagons_to is some(to) {
+    away = @audience_this_morning(to).showing(@box_office, price)
+    wagons.cost(town, to) is some(cost) and result == at_home.joined_by(away, cost)
+  } else {
+    result == at_home
+  }
 
+  showing = @showing_to_residents(town, price)
+  to = wagons_to else return showing
+  cost = wagons.cost(town, to) else panic("no wagons go there")
+  showing.joined_by(@showing_to_residents(to, price), cost)
+}
+
+fn Journey.showing_to_residents(self, town: Town, price: Price) -> Showing {
   audience = Audience {
     town,
     temper: @almanac.temper(town),
@@ -192,13 +219,14 @@ pub fn Journey.showing(self, town: Town, price: Price) -> Showing {
   audience.showing(@box_office, price)
 }
 
-// Nothing is for sale on the road.
+// Nothing is for sale on the road, and nor are wagons to a town that they don't go to.
 pub fn Journey.cost(self, move: Move) -> Int {
   claim result >= 0
 
   town = @town() else return 0
   match move {
     :show(_) | :walk(_) => 0
+    :show_with_wagons(_, to) => wagons.cost(town, to) else 0
     :rest(lodging) => lodging.cost
     :buy_hay(bales) => bales * town.hay_price
     :buy_coat => coat_price
@@ -222,6 +250,7 @@ pub fn Journey.refusal(self, move: Move) -> Refusal? {
     if @rumors.has(commission.rumor(town, @hour())) { return :already_sent }
   }
 
+  if move is :show_with_wagons(_, to) and wagons.cost(town, to) is none { return :no_wagons }
   if move == :rest(:orangery) and not town.is_city { return :no_orangery }
   if move is :buy_hay(bales) and @giraffe.hay + bales > cart_bales { return :cart_full }
   if move == :buy_coat and @giraffe.coat == coat_days { return :coat_is_new }
@@ -235,8 +264,9 @@ pub fn Journey.play(edit self, move: Move) {
 
   // Showing, walking and resting take one day each. A showing in Paris ends the journey, and
   // nothing can be done after it has ended.
+  spec is_showing = move is :show(_) | :show_with_wagons(_, _)
   claim if succeeds {
-    @day == old @day + (if move is :show(_) | :walk(_) | :rest(_) { 1 } else { 0 })
+    @day == old @day + (if is_showing or move is :walk(_) | :rest(_) { 1 } else { 0 })
   }
 
   claim if succeeds { (@ending is some(:presented(_))) == (old @town() == :paris) }
@@ -281,15 +311,20 @@ pub fn Journey.play(edit self, move: Move) {
     at_debut == (old self).astonishment_this_morning()
   }
 
-  // Tickets are only sold at a showing, to the town that she's in.
+  // Tickets are only sold at a showing, to the town that she's in and the one that wagons go to.
   claim every town: Town {
-    (move is :show(_) and old @town() == town)
+    (is_showing and old @town() == town)
+      or (move is :show_with_wagons(_, to) and to == town)
       or @box_office.paid(town) == old @box_office.paid(town)
   }
 
   // Money only comes from residents who are paying for their first sight.
   claim if move is :show(price) and old @town() is some(town) {
     (@purse - old @purse) * 20 <= (@box_office.paid(town) - old @box_office.paid(town)) * price
+  } else if move is :show_with_wagons(price, to) and old @town() is some(town) {
+    sold = @box_office.paid(town) + @box_office.paid(to)
+    (@purse - old @purse) * 20
+      <= (sold - old @box_office.paid(town) - old @box_office.paid(to)) * price
   } else {
     @purse <= old @purse
   }
@@ -306,7 +341,7 @@ pub fn Journey.play(edit self, move: Move) {
           and @itinerary.stops[0].waiting
             == max(0, first.waiting - (if move is :rest(_) { 1 } else { 0 }))
           and @itinerary.stops[0].showings
-            == max(0, first.showings - (if move is :show(_) { 1 } else { 0 }))
+            == max(0, first.showings - (if is_showing { 1 } else { 0 }))
       }
     } else {
       @itinerary.stops == stops
@@ -317,8 +352,8 @@ pub fn Journey.play(edit self, move: Move) {
 
   var entry = Entry { day: @day, place: @giraffe.place, move, francs: -@cost(move) }
   match move {
-    :show(price) => {
-      showing = @showing(@here(), price)
+    :show(price) | :show_with_wagons(price, _) => {
+      showing = @showing(@here(), price, wagons_to: move.wagons_to())
       @itinerary.count_showing(@giraffe.place)
       @hold(showing)
       entry = Entry { ..entry, francs: showing.profit(), showing }
@@ -341,15 +376,24 @@ pub fn Journey.play(edit self, move: Move) {
   if move.takes_a_day() { @end_day() }
 }
 
-pub fn Move.takes_a_day(self) -> Bool { self is :show(_) | :walk(_) | :rest(_) }
+pub fn Move.takes_a_day(self) -> Bool {
+  self is :show(_) | :show_with_wagons(_, _) | :walk(_) | :rest(_)
+}
 
 fn Journey.here(self) -> Town { @town() else panic("that move is refused on the road") }
 
 fn Journey.hold(edit self, showing: Showing) {
-  proved require 0 <= showing.crowd <= showing.town.residents - @box_office.paid(showing.town)
+  proved require 0 <= showing.on_foot() <= showing.town.residents - @box_office.paid(showing.town)
+  proved require if showing.trip is some(trip) {
+    trip.town != showing.town
+      and 0 <= trip.passengers <= trip.town.residents - @box_office.paid(trip.town)
+  }
+
   proved require @town() == showing.town
 
-  @box_office.admit(showing.town, showing.crowd)
+  // The passengers have paid as residents of their own town, so they won't pay again there.
+  @box_office.admit(showing.town, showing.on_foot())
+  if showing.trip is some(trip) { @box_office.admit(trip.town, trip.passengers) }
   @giraffe.pose(showing.mood.strain)
   if showing.town == :paris {
     @ending = :presented(@astonishment())

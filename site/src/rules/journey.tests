@@ -38,6 +38,33 @@ test "each move that can't be made has its reason" {
   expect after([:show(8), :buy_coat, :buy_coat]) fails Refusal.coat_is_new
 }
 
+test "wagons are refused unless they go there, and the purse has their cost beforehand" {
+  expect after([:show_with_wagons(8, :aix)]) fails Refusal.too_poor
+  for to in [Town.marseille, :avignon, :paris] {
+    expect after([:show(8), :show_with_wagons(8, to)]) fails Refusal.no_wagons
+  }
+
+  expect after([:show(8), :walk(:aix), :show_with_wagons(8, :gap)]) fails Refusal.no_wagons
+  expect after([:show(8), :walk(:arles), :show_with_wagons(8, :arles)]) fails Refusal.out_of_town
+}
+
+test "those who came by wagon don't pay again, by wagon or at home" {
+  var journey = after([:show(8)])
+  willing = journey.showing(:aix, 10).crowd
+  journey.play(:show_with_wagons(10, :aix))
+  expect willing > 500 and journey.box_office.paid(:aix) == 500
+  expect journey.box_office.paid(:marseille) == 1750
+
+  unfetched = after([:show(8), :rest(:field)]).showing(:aix, 10).crowd
+  expect journey.showing(:aix, 10).crowd == unfetched - 500
+}
+
+test "wagons don't bring back a crowd that saw her in its own town" {
+  journey = after([:show(8), :walk(:aix), :show_with_wagons(8, :marseille)])
+  expect journey.journal[2].showing?.trip?.passengers == 0
+  expect journey.box_office.paid(:marseille) == 1750
+}
+
 test "she stops a stage short of an excited town, until she has rested" {
   var journey = after([:show(8), handbills, :walk(:aix), :walk(:gap), :walk(:gap)])
   expect talk.in_town(journey.rumors, :gap, journey.hour()).excitement > 0
@@ -96,6 +123,7 @@ test "reaching Paris on 15 July itself is in time, and leaves her a day for her 
   journey.play(:walk(:paris))
   expect almanac.date(journey.day) == "15 July" and journey.ending is none
   expect journey.play(:rest(:field)) fails Refusal.in_paris
+  expect journey.play(:show_with_wagons(15, :fontainebleau)) fails Refusal.in_paris
   journey.play(:show(15))
   expect journey.ending == :presented(100)
 }

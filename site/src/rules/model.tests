@@ -3,6 +3,7 @@
 import random { Rng }
 import ./almanac { Almanac }
 import ./box_office { Price }
+import ./crowd { Mood }
 import ./giraffe { Bales, Lodging }
 import ./itinerary { Revision, Showings, Stop, Waiting }
 import ./journey { Ending, Journey, Move }
@@ -70,7 +71,7 @@ fn Model.plan(edit self, revision: Revision) {
 fn Model.keep_up(edit self, move: Move, was_in: Town?) {
   if edit @stops.first() is some(first) and first.town == was_in {
     if move is :rest(_) { first.waiting = max(0, first.waiting - 1) }
-    if move is :show(_) { first.showings = max(0, first.showings - 1) }
+    if move is :show(_) | :show_with_wagons(_, _) { first.showings = max(0, first.showings - 1) }
   }
 
   if move is :walk(_) and @stops.first()?.town == was_in {
@@ -117,10 +118,10 @@ fn Model.astonishment(self) -> Int {
   max(0, left)
 }
 
-// The excitement where she is, and the letdown that's in store.
-fn Model.talk(self) -> (Int, Int) {
+// A town's excitement, and the letdown that's in store.
+fn Model.talk(self, town: Town) -> (Int, Int) {
   var loudest = List.filled(Courier.all.size, 0), letdown = 0
-  for report in @heard_in(@from) {
+  for report in @heard_in(town) {
     age = @day * 24 - report.hour
     force = max(0, min(100 * age / 96, 100 * (288 - age) / 192))
     stir = habits(report.courier).1 * pulls[Int(report.tale)] * force / 10_000
@@ -131,14 +132,15 @@ fn Model.talk(self) -> (Int, Int) {
   (loudest.sum().clamp(0, 100), letdown)
 }
 
-fn Model.show(edit self, price: Int) {
-  town = @from
+// Lets in up to `most` of a town's people, and returns how many that was and how angry they are.
+fn Model.let_in(edit self, town: Town, price: Int, most: Int) -> (Int, Int) {
   temper = @almanac.temper(town)
-  (excitement, letdown) = @talk()
+  (excitement, letdown) = @talk(town)
   var interest = min(100, (if temper == :curious { 20 } else { 5 }) + excitement * 9 / 10)
   if @almanac.is_raining(@day) { interest = interest * 2 / 3 }
   willing = town.residents * interest / 100 * (town.top_price - price) / town.top_price
-  crowd = max(0, willing - @paid[Int(town)])
+  crowd = (willing - @paid[Int(town)]).clamp(0, most)
+  @paid[Int(town)] += crowd
 
   wrath = match temper {
     :credulous => 50
@@ -147,11 +149,20 @@ fn Model.show(edit self, price: Int) {
   }
 
   dearness = 100 * price / town.top_price
-  anger = if crowd == 0 { 0 } else { letdown * wrath * (100 + 2 * dearness) / 30_000 }
+  (crowd, if crowd == 0 { 0 } else { letdown * wrath * (100 + 2 * dearness) / 30_000 })
+}
+
+fn Model.show(edit self, price: Int, wagons_to: Town?) {
+  town = @from
+  var (crowd, anger) = @let_in(town, price, town.residents)
+  if wagons_to is some(other) {
+    (passengers, their_anger) = @let_in(other, price, 500)
+    (crowd, anger) = (crowd + passengers, max(anger, their_anger))
+  }
+
   (refunded, strain) = if anger >= 55 { (40, 4) } else if anger >= 30 { (15, 2) } else { (0, 1) }
 
   takings = crowd * price / 20
-  @paid[Int(town)] += crowd
   @purse += takings - takings * refunded / 100
   if town == :paris {
     @ending = :presented(@astonishment())
@@ -239,7 +250,12 @@ fn Model.play(edit self, move: Move) -> Bool {
   if @ending is not none or (@from == :paris and move is not :show(_)) { return false }
   if @walked > 0 and move is not :walk(_) | :rest(:field) { return false }
   match move {
-    :show(price) => @show(price)
+    :show(price) => @show(price, none)
+    :show_with_wagons(price, to) => {
+      road = roads.between(@from, to) else return false
+      if to == :paris or road.stages > 2 or not @pay(60 * road.stages) { return false }
+      @show(price, to)
+    }
     :walk(to) => return @walk(to)
     :hire(commission) => return @hire(commission)
     :rest(:field) => @spend_day(-4, true)
@@ -296,6 +312,13 @@ fn likely_move(edit rng: Rng, model: Model) -> Move {
   :walk(if model.walked > 0 { model.to } else { ahead })
 }
 
+// Most are sent to a town that's one road away, however long the road is.
+fn any_wagons(edit rng: Rng, model: Model) -> Move {
+  neighbors = Town.all.filter(town => roads.between(model.from, town) is not none)
+  towns = if rng.below(8) == 0 { model.within(4) } else { neighbors }
+  :show_with_wagons(Price(1 + rng.below(model.from.top_price)), towns[rng.below(towns.size)])
+}
+
 // Most stops are nearby, so that she comes to them.
 fn any_revision(edit rng: Rng, model: Model) -> Revision {
   nearby = model.within(if rng.below(8) == 0 { 99 } else { 3 })
@@ -325,7 +348,17 @@ pub fn planned_moments(seed: Int) -> List<Journey> {
   moments
 }
 
-fn play_out(seed: Int, makes_plans: Bool, before_move: fn(Journey)) -> Journey {
+// A finished journey with wagons, and with stops if the seed isn't a multiple of three.
+pub fn play_with_wagons(seed: Int) -> Journey {
+  play_out(seed, seed % 3 != 0, _ => {}, sends_wagons: true)
+}
+
+fn play_out(
+  seed: Int,
+  makes_plans: Bool,
+  before_move: fn(Journey),
+  sends_wagons: Bool = false,
+) -> Journey {
   var journey = Journey(seed)
   var model = Model { almanac: Almanac(seed) }
   var rng = random.stream(seed, 1)
@@ -352,7 +385,12 @@ fn play_out(seed: Int, makes_plans: Bool, before_move: fn(Journey)) -> Journey {
       }
     }
 
+    if sends_wagons and rng.below(if move is :show(_) { 2 } else { 12 }) == 0 {
+      move = any_wagons(edit rng, model)
+    }
+
     was_in = journey.town()
+    (old_rumors, old_reports) = (journey.rumors.size, model.reports.size)
     is_allowed = model.play(move)
     expect (move, journey.allows(move)) == (move, is_allowed)
     if not is_allowed { continue }
@@ -375,9 +413,10 @@ fn play_out(seed: Int, makes_plans: Bool, before_move: fn(Journey)) -> Journey {
 
     expect Town.all.map(town => journey.box_office.paid(town)) == model.paid
     expect journey.astonishment() == model.astonishment()
-    if move is :hire(_) and journey.rumors.last() is some(sent) {
+    expect (journey.rumors.size > old_rumors) == (model.reports.size > old_reports)
+    if journey.rumors.get(old_rumors) is some(sent) {
       heard = Town.all.filter_map(town => sent.arrival(town).map(hour => (town, hour)))
-      reports = model.reports[model.reports.size - heard.size..]
+      reports = model.reports[old_reports..]
       expect heard
         == reports.sorted_by(report => Int(report.town)).map(report => (report.town, report.hour))
     }
@@ -389,6 +428,20 @@ fn play_out(seed: Int, makes_plans: Bool, before_move: fn(Journey)) -> Journey {
 test "any journey agrees with the plain model" (seed: Int) { _ = play_both(seed) }
 
 test "so does one with stops" (seed: Int) { _ = planned_moments(seed) }
+
+test "so does one with wagons" (seed: Int) { _ = play_with_wagons(seed) }
+
+test "the wagons that are compared come back full, part full and empty, to crowds of every mood" {
+  journal = List.filled_by(100, seed => play_with_wagons(seed)).flat_map(journey => journey.journal)
+  showings = journal.filter_map(entry => entry.showing).filter(showing => showing.trip is not none)
+  expect showings.count(showing => showing.passengers() == 500) >= 20
+  expect showings.count(showing => 0 < showing.passengers() < 500) >= 20
+  expect showings.count(showing => showing.passengers() == 0) >= 20
+  expect showings.count(showing => 0 == showing.on_foot() < showing.crowd) >= 20
+  expect showings.count(showing => showing.on_foot() < 300 <= showing.crowd) >= 20
+  expect showings.count(showing => showing.profit() < 0) >= 20
+  for mood in Mood.all { expect showings.count(showing => showing.mood == mood) >= 20 }
+}
 
 test "the journeys with stops wait in them, double back and come to Paris" {
   moments = List.filled_by(40, seed => planned_moments(seed)).flat_map(journeys => journeys)
