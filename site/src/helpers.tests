@@ -12,6 +12,9 @@ pub const lying_to_marseille: List<Move> = [
   :rest(:field),
 ]
 
+// These fill the cart and take her to Aix, with 540 fr.
+pub const to_aix: List<Move> = [:show(8), :buy_hay(8), :walk(:aix)]
+
 pub fn open_save(text: Str) -> BrowserTab {
   tab = open_blank_tab()
   tab.store(:local, "game", text)

@@ -4,6 +4,7 @@ import ./rules/giraffe { Lodging }
 import ./rules/journey { Entry, Journey }
 import ./rules/publicity { Commission }
 import ./rules/rumor { Tale }
+import ./rules/wagons { Trip }
 
 pub fn francs(amount: Int) -> Text { "{amount.with_commas()} fr" }
 
@@ -27,7 +28,11 @@ pub table expectation(tale: Tale) -> Str {
 
 // A line for the accounts.
 pub fn event(entry: Entry) -> Text {
-  if entry.showing is some(showing) { return showed(showing) }
+  if entry.showing is some(showing) {
+    trip = showing.trip else return showed(showing)
+    return "{showed(showing)} {fetched(trip)}"
+  }
+
   match entry.move {
     :show(_) | :show_with_wagons(_, _) => panic("a showing is always recorded with its crowd")
     :walk(to) => "Walked toward {to.label}."
@@ -47,6 +52,11 @@ fn showed(showing: Showing) -> Text {
     :angry => "{paid}, and angrily took {francs(showing.refunds)} back."
     :rioting => "{paid}, then rioted and took {francs(showing.refunds)} back."
   }
+}
+
+fn fetched(trip: Trip) -> Text {
+  if trip.passengers == 0 { return "The wagons came back empty from {trip.town.label}." }
+  "By wagon, {trip.passengers} came from {trip.town.label}."
 }
 
 table rested(lodging: Lodging) -> Str {

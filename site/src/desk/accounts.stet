@@ -12,12 +12,24 @@ Line is fields.Fields
 // The newest line comes first.
 fn lines_of(journal: [Entry]) -> List<Line> {
   var lines = List<Line>()
-  for number, entry in reverse journal {
-    if entry.francs == 0 { continue }
-    lines.push(Line { number, day: entry.day, event: words.event(entry), francs: entry.francs })
+  for entry in journal {
+    line = Line {
+      number: lines.size,
+      day: entry.day,
+      event: words.event(entry),
+      francs: entry.francs,
+    }
+
+    if entry.showing?.trip is some(trip) {
+      // The wagons are paid for before the gates open, so the showing's line is without their cost.
+      lines.push(Line { ..line, event: "Sent wagons to {trip.town.label}.", francs: -trip.cost })
+      lines.push(Line { ..line, number: lines.size, francs: entry.francs + trip.cost })
+    } else if entry.francs != 0 {
+      lines.push(line)
+    }
   }
 
-  lines
+  lines.reversed()
 }
 
 pub view Accounts() {

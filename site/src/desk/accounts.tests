@@ -1,5 +1,6 @@
 import test_tabs { css }
-import ../helpers { lying_to_marseille, open_after }
+import ../helpers { lying_to_marseille, open_after, to_aix }
+import ../rules/game { Game }
 import ../rules/journey { Move }
 
 with test_tabs
@@ -28,4 +29,23 @@ test "the accounts name the lie, and what each crowd took back for it" {
     "Printed a monstrous lie on handbills.",
     "875 paid 12 sous in Marseille, and were delighted.",
   ]
+}
+
+test "the accounts say who came by wagon, and count the wagons as spent even if they were empty" {
+  tab = open_after(to_aix + [Move.show_with_wagons(10, :toulon), :show_with_wagons(26, :marseille)])
+  tab.click("Accounts")
+  expect tab.texts(css("td span"))[..4] == [
+    "Nobody in Aix came. The wagons came back empty from Marseille.",
+    "Sent wagons to Marseille.",
+    "1,576 paid 10 sous in Aix, and were delighted. By wagon, 500 came from Toulon.",
+    "Sent wagons to Toulon.",
+  ]
+  expect tab.texts(css("td b")) == ["0", "-60", "788", "-120", "-160", "700"]
+  expect tab.texts(css("#totals")) == ["You’ve taken 1,488 fr at the gates, and spent 340 fr."]
+}
+
+test "a showing that only just pays for its wagons is still in the accounts" {
+  journey = Game { seed: 1827, moves: to_aix + [Move.show_with_wagons(10, :toulon)] }.latest()
+  expect lines_of([Entry { ..journey.journal[3], francs: 0 }]).map(line => line.francs)
+    == [120, -120]
 }
