@@ -9,6 +9,7 @@ import ../rules/talk
 import ../rules/towns { Town }
 import ../state
 import ../words
+import ./choice { Choice }
 import ./move_button { MoveButton }
 
 pub view Spread(draft: Rumor) {
@@ -98,21 +99,6 @@ view Ways(on_route: Medium) {
       />
     }
   </fieldset>
-}
-
-view Choice(group: Literal, label: Str, hint: Str, is_chosen: Bool, on.choose) {
-  <label class="choice">
-    <input
-      type="radio"
-      name={group}
-      aria-label={label}
-      aria-description={hint}
-      checked={is_chosen}
-      on.change={on.choose()}
-    />
-    <b>{label}</b>
-    <small>{hint}</small>
-  </label>
 }
 
 fn reach(carrier: Carrier) -> Text {
