@@ -17,3 +17,5 @@
 .choice small { grid-column: 1; color: var(--faded-ink); font-size: 14px; line-height: 1.2; }
 .choice:has(:checked) { border-color: var(--royal); background: #e3e8ef; box-shadow: inset 0 0 0 1px var(--royal); }
 .choice:has(:focus-visible) { outline: 2px solid var(--royal); outline-offset: 2px; }
+.choice:has(:disabled) { border-style: dashed; background: none; color: var(--faded-ink); opacity: 1; }
+.choice input:disabled { cursor: not-allowed; }

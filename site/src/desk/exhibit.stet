@@ -1,23 +1,37 @@
-// Setting the admission fee, with a forecast of the crowd that it would draw.
+// Setting the admission fee and sending wagons, with a forecast of the crowd that they'd draw.
 import ../rules/box_office { Price }
 import ../rules/crowd { Mood, Showing }
+import ../rules/journey { Move }
 import ../rules/outlook
 import ../rules/publicity { newsworthy_crowd, witnesses }
 import ../rules/talk
 import ../rules/towns { Town }
+import ../rules/wagons
 import ../state
 import ../words
+import ./choice { Choice }
 import ./move_button { MoveButton }
 
 pub view Exhibit(town: Town) {
   var price = Price(town.top_price / 2)
-  live showing = state.journey.showing(town, @price)
+  var wagons_to: Town? = none
+  live showing = state.journey.showing(town, @price, wagons_to: @wagons_to)
+  live day = state.journey.day
+
+  task call_off_the_wagons {
+    restart on @day
+
+    @wagons_to = none
+  }
 
   <p id="audience">{describe_audience(town)}</p>
+  if town != :paris {
+    <Wagons from={town} price={@price} chosen={edit @wagons_to}/>
+  }
   <div class="booth">
     <div>
       <h3>"What you’d keep at each price"</h3>
-      <TakingsChart town={town} price={edit @price}/>
+      <TakingsChart town={town} wagons_to={@wagons_to} price={edit @price}/>
       <input
         type="range"
         aria-label="Admission"
@@ -30,22 +44,48 @@ pub view Exhibit(town: Town) {
     <dl id="forecast">
       <dt>"Admission"</dt><dd>{words.sous(@price)}</dd>
       <dt>"Crowd"</dt><dd>{@showing.crowd.with_commas()}</dd>
+      if @showing.trip is some(trip) { <dt>"By wagon"</dt><dd>"{trip.passengers}"</dd> }
       <dt>"Mood"</dt>
       <dd class="mood-{@showing.mood.name}">
         if @showing.crowd == 0 { "–" } else { {@showing.mood.label} }
       </dd>
-      <dt>"You keep"</dt><dd>{words.francs(@showing.profit())}</dd>
+      <dt>"You keep"</dt>
+      <dd class.loss={@showing.profit() < 0}>{words.francs(@showing.profit())}</dd>
     </dl>
   </div>
-  if outlook.loss_to_showing(state.journey, @price) is some(points) {
+  if outlook.loss_to_showing(state.journey, @price, wagons_to: @wagons_to) is some(points) {
     <p><strong>{words.loss_in_paris(points)}</strong></p>
   }
   <MoveButton
-    move={:show(@price)}
+    move={Move.showing(@price, @wagons_to)}
     label={if town == :paris { "Present her to Paris" } else { "Open the gates for a day" }}
     hint={consequence(@showing)}
     is_primary={@showing.crowd > 0}
   />
+}
+
+view Wagons(from: Town, price: Price, edit chosen: Town?) {
+  <fieldset id="wagons">
+    <legend><h3>"Send wagons to fetch a crowd"</h3></legend>
+    <Choice
+      group="wagons"
+      label="No wagons"
+      hint="Free"
+      is_chosen={@chosen is none}
+      on.choose={@chosen = none}
+    />
+    for (to, cost) in wagons.on_offer(from) key to {
+      is_too_dear = not state.journey.allows(:show_with_wagons(price, to))
+      <Choice
+        group="wagons"
+        label={to.label}
+        hint={if is_too_dear { "Can’t afford {words.francs(cost)}" } else { words.francs(cost) }}
+        is_chosen={@chosen == to}
+        is_disabled={is_too_dear}
+        on.choose={@chosen = to}
+      />
+    }
+  </fieldset>
 }
 
 fn describe_audience(town: Town) -> Text {
@@ -63,7 +103,8 @@ fn describe_audience(town: Town) -> Text {
 }
 
 fn consequence(showing: Showing) -> Text {
-  if showing.crowd == 0 { return "Nobody new would come at this price." }
+  empty = if showing.trip?.passengers == 0 { "The wagons would come back empty. " } else { "" }
+  if showing.crowd == 0 { return "{empty}Nobody new would come at this price." }
   refunds = if showing.refunds > 0 {
     "They’ll take {words.francs(showing.refunds)} back. "
   } else {
@@ -82,7 +123,7 @@ fn consequence(showing: Showing) -> Text {
 
   var posed = copy state.journey.giraffe
   posed.pose(showing.mood.strain)
-  "{refunds}{news} Fatigue +{posed.fatigue - state.journey.giraffe.fatigue}."
+  "{empty}{refunds}{news} Fatigue +{posed.fatigue - state.journey.giraffe.fatigue}."
 }
 
 fn aftermath(mood: Mood) -> Text {
@@ -91,24 +132,31 @@ fn aftermath(mood: Mood) -> Text {
   "{news} will go {words.stages(reach)} down every road."
 }
 
-// What each price would bring in, colored by the mood that it would cause.
-view TakingsChart(town: Town, edit price: Price) {
-  live showings = List.filled_by(town.top_price, i => state.journey.showing(town, Price(i + 1)))
-  live best = max(1, @showings.map(showing => showing.profit()).max() else 0)
+// What each price would bring in, colored by the mood that it would cause. A loss hangs down.
+view TakingsChart(town: Town, wagons_to: Town?, edit price: Price) {
+  live showings = List.filled_by(town.top_price, i => {
+    state.journey.showing(town, Price(i + 1), wagons_to: wagons_to)
+  })
+
+  live profits = @showings.map(showing => showing.profit())
+  live deepest_loss = max(0, -(@profits.min() else 0))
+  live span = max(1, max(0, @profits.max() else 0) + @deepest_loss)
+  live baseline = 100 - 100 * @deepest_loss / @span
 
   <svg viewBox="0 0 {town.top_price * 10} 102" preserveAspectRatio="none" aria-hidden="true">
     for showing in @showings key showing.price {
-      height = 2 + 100 * showing.profit() / @best
+      length = 100 * showing.profit().abs() / @span
       <rect
         class="mood-{showing.mood.name}"
         role="presentation"
         class.chosen={showing.price == @price}
         x={showing.price * 10 - 9}
-        y={102 - height}
+        y={if showing.profit() < 0 { @baseline } else { @baseline - length }}
         width="8"
-        height={height}
+        height={2 + length}
         on.click={@price = showing.price}
       />
     }
+    if @deepest_loss > 0 { <path d="M0 {@baseline + 1}h{town.top_price * 10}"/> }
   </svg>
 }

@@ -1,11 +1,14 @@
-import test_tabs { css }
-import ../helpers { figures, hint, lying_to_marseille, open_after, paris_warnings, spend_time }
+import json
+import test_tabs { BrowserTab, css }
+import ../helpers {
+  add_stops, figures, hint, lying_to_marseille, open_after, paris_warnings, spend_time, to_aix,
+}
 import ../rules/game { Game }
 import ../rules/giraffe { Bales }
 import ../rules/journey { Move }
 import ../rules/publicity { Commission }
 import ../rules/roads
-import ../rules/rumor { Tale }
+import ../rules/rumor { Courier, Tale }
 
 with test_tabs
 
@@ -100,16 +103,22 @@ test "the fatigue that's forecast counts a day without hay" {
   expect figures(tab)[3] == "9"
 }
 
-// She has come quietly, and has rested while a peddler told this tale in Fontainebleau alone.
-fn at_fontainebleau(tale: Tale) -> List<Move> {
+// She has come by the shortest route, with no rumors, and no showing since the first.
+fn quietly_to(town: Town) -> Game {
   var game = Game { seed: 1827, moves: [:show(8)] }
-  for hop in roads.route(:marseille, :fontainebleau) {
+  for hop in roads.route(:marseille, town) {
     if hop.from.hay_price <= 12 { game.play(:buy_hay(Bales(10 - game.latest().giraffe.hay))) }
     while game.latest().town() != hop.to {
       game.play(if game.latest().giraffe.is_tired() { :rest(:field) } else { :walk(hop.to) })
     }
   }
 
+  game
+}
+
+// She has come quietly, and has rested while a peddler told this tale in Fontainebleau alone.
+fn at_fontainebleau(tale: Tale) -> List<Move> {
+  var game = quietly_to(:fontainebleau)
   game.play(:hire(Commission { medium: :peddler(:fontainebleau), tale }))
   for _ in 0..4 { game.play(:rest(:field)) }
   game.play(:buy_hay(Bales(10 - game.latest().giraffe.hay)))
@@ -145,4 +154,153 @@ test "the warning about Paris goes when the price leaves the crowd doubtful or s
 test "a riot far from Paris says how far it will be heard, and no more" {
   tab = open_after(lying_to_marseille)
   expect hint(tab, open_gates).contains("10 stages") and paris_warnings(tab) == []
+}
+
+fn forecast_at(tab: BrowserTab, price: Int) -> List<Text> {
+  tab.type("Admission", "{price}")
+  tab.texts(css("#forecast dd"))[1..]
+}
+
+fn wagons_listed(tab: BrowserTab) -> List<Text> { tab.texts(css("#wagons b")) }
+
+fn caption(tab: BrowserTab) -> Text { tab.texts(css("figcaption p")).join("") }
+
+test "on the first day, wagons are listed with their costs, and none can be afforded" {
+  tab = open_after([])
+  expect wagons_listed(tab) == ["No wagons", "Aix", "Arles", "Toulon"]
+  expect tab.texts(css("#wagons small"))
+    == ["Free", "Can’t afford 60 fr", "Can’t afford 120 fr", "Can’t afford 120 fr"]
+  expect wagons_listed(tab).map(label => tab.is_disabled(label)) == [false, true, true, true]
+  expect tab.is_checked("No wagons") and forecast_at(tab, 8) == ["1,750", "Delighted", "700 fr"]
+}
+
+test "a showing with wagons earns what was forecast, counts once for the stop, and is saved" {
+  tab = open_after(to_aix[..2])
+  add_stops(tab, ["Aix"])
+  tab.type("Showings in Aix", "2")
+  tab.click("Travel")
+  spend_time(tab, "To Aix")
+  expect figures(tab)[1] == "540 fr" and forecast_at(tab, 10) == ["1,076", "Delighted", "538 fr"]
+  expect tab.texts(css("#wagons small")) == ["Free", "60 fr", "120 fr", "120 fr"]
+  tab.click("Toulon")
+  expect tab.texts(css("#forecast dt")) == ["Admission", "Crowd", "By wagon", "Mood", "You keep"]
+  expect forecast_at(tab, 10) == ["1,576", "500", "Delighted", "668 fr"]
+  expect tab.texts(css(".move .cost")) == ["120 fr"]
+
+  spend_time(tab, open_gates)
+  told = "1,576 paid 10 sous in Aix, and were delighted. By wagon, 500 came from Toulon."
+  expect figures(tab)[..2] == ["23 May", "1,208 fr"] and caption(tab) == told
+  expect tab.is_checked("No wagons") and not tab.is_checked("Toulon")
+  expect tab.texts(css(".move .cost")) == [] and tab.is_focused(open_gates)
+  tab.click("Itinerary")
+  expect tab.value("Showings in Aix") == "1"
+
+  tab.reload()
+  tab.click("Accounts")
+  expect figures(tab)[1] == "1,208 fr" and tab.texts(css("td span"))[0] == told
+}
+
+test "the wagons are paid for even if they come back empty, and that can be a loss" {
+  tab = open_after(to_aix)
+  tab.click("Toulon")
+  expect forecast_at(tab, 13) == ["1,325", "450", "Delighted", "741 fr"]
+  expect forecast_at(tab, 22) == ["269", "0", "Delighted", "175 fr"]
+  expect hint(tab, open_gates)
+    == "The wagons would come back empty. So few will make no news. Fatigue +1."
+  expect tab.count(css(".loss")) == 0
+  expect forecast_at(tab, 26) == ["0", "0", "–", "-120 fr"] and tab.count(css(".loss")) == 1
+  expect hint(tab, open_gates)
+    == "The wagons would come back empty. Nobody new would come at this price."
+  spend_time(tab, open_gates)
+  expect figures(tab)[1] == "420 fr"
+  expect caption(tab) == "Nobody in Aix came. The wagons came back empty from Toulon."
+}
+
+test "the chart counts the wagons, and hangs a loss below its line" {
+  tab = open_after(to_aix)
+  expect tab.count(css(".booth path")) == 0
+  tab.click("Toulon")
+
+  // It spans from a loss of 120 fr to the 745 fr that 12 sous would leave.
+  expect tab.attribute(css(".booth path"), "d") == "M0 88h260"
+  for (price, kept, y, height) in [(12, "745 fr", "1", "88"), (26, "-120 fr", "87", "15")] {
+    expect forecast_at(tab, price)[3] == kept
+    expect ["y", "height"].map(name => tab.attribute(css("rect.chosen"), name) else "")
+      == [y, height]
+  }
+}
+
+test "passengers who were lied to anger the whole crowd, unless none of them come" {
+  lie = Move.hire(Commission { medium: :peddler(:toulon), tale: :monstrous })
+  tab = open_after([:show(8), :buy_hay(8), lie, :walk(:aix), :rest(:field), :rest(:field)])
+  expect forecast_at(tab, 10) == ["883", "Delighted", "441 fr"]
+  expect tab.count(css("rect.mood-rioting")) == 0
+  tab.click("Toulon")
+  expect forecast_at(tab, 13)[2..] == ["Rioting", "355 fr"]
+  expect tab.count(css("rect.chosen.mood-rioting")) == 1
+  expect forecast_at(tab, 22) == ["220", "0", "Delighted", "122 fr"]
+  expect forecast_at(tab, 10) == ["1,383", "500", "Angry", "468 fr"]
+  expect hint(tab, open_gates)
+    == "They’ll take 103 fr back. Angry letters will go 6 stages down every road. Fatigue +2."
+  expect figures(tab)[1..4] == ["490 fr", "7 bales", "0"]
+  spend_time(tab, open_gates)
+  expect figures(tab)[1..4] == ["958 fr", "6 bales", "2"]
+  expect latest_rumor(tab) == (Courier.grumblers, Town.aix)
+}
+
+fn latest_rumor(tab: BrowserTab) -> (Courier, Town) {
+  game = json.decode<Game>(tab.stored(:local, "game") else panic("nothing is saved"))
+  rumor = game.latest().rumors.last() else panic("there are no rumors")
+  (rumor.courier, rumor.origin)
+}
+
+test "her last 60 fr send wagons whose passengers make the crowd large enough for news" {
+  gazette = Move.hire(Commission { medium: :gazette, tale: :plain })
+  tab = open_after([:show(8), :buy_hay(2), gazette, :walk(:arles)])
+  expect figures(tab)[1] == "60 fr" and tab.is_disabled("Marseille")
+  expect forecast_at(tab, 10)[0] == "280"
+  expect hint(tab, open_gates) == "So few will make no news. Fatigue +1."
+  tab.click("Nîmes")
+  expect forecast_at(tab, 10) == ["780", "500", "Delighted", "330 fr"]
+  expect hint(tab, open_gates) == "Their praise will go 3 stages down every road. Fatigue +1."
+  spend_time(tab, open_gates)
+  expect figures(tab)[1] == "390 fr" and latest_rumor(tab) == (Courier.admirers, Town.arles)
+}
+
+test "the rain keeps passengers at home too" {
+  tab = open_after(to_aix + [Move.walk(:avignon)] + List.filled(8, Move.rest(:field)))
+  expect figures(tab)[0] == "1 June" and tab.has_text(css("#audience"), "The rain")
+  tab.click("Nîmes")
+  expect forecast_at(tab, 10) == ["250", "130", "Delighted", "65 fr"]
+}
+
+test "wagons only take short roads, and Paris has no part in them" {
+  (town, listed) = each(
+    (Town.lyon, "No wagons, Saint-Étienne, Roanne"),
+    (Town.fontainebleau, "No wagons, Orléans"),
+    (Town.paris, ""),
+  )
+
+  tab = open_after(quietly_to(town).moves)
+  expect tab.has_text(css("#audience"), town.label) and wagons_listed(tab).join(", ") == listed
+}
+
+test "wagons can be chosen on a phone with no sideways scrolling" {
+  tab = open_after(each(to_aix, quietly_to(:lyon).moves))
+  tab.resize(each(320, 390), 800)
+  for label in wagons_listed(tab).reversed() {
+    tab.click(label)
+    expect tab.is_checked(label)
+    for box in ["html", "#wagons"] { expect not tab.overflows_horizontally(css(box)) }
+  }
+}
+
+test "chosen wagons give way to another tab's spending, and to its day" {
+  tab = open_after(to_aix)
+  tab.click("Toulon")
+  peddler = Move.hire(Commission { medium: :peddler(:paris), tale: :plain })
+  tab.store(:local, "game", json.encode(Game { seed: 1827, moves: to_aix + [peddler] }))
+  expect tab.is_disabled(open_gates) and hint(tab, open_gates) == "You can’t afford it."
+  tab.store(:local, "game", json.encode(Game { seed: 1827, moves: to_aix + [Move.rest(:field)] }))
+  expect tab.is_checked("No wagons") and tab.is_enabled(open_gates)
 }

@@ -7,6 +7,7 @@ import ../rules/giraffe { hardship, tired_at }
 import ../rules/rumor { Tale }
 import ../rules/talk { days_building, days_fading, staleness_per_day }
 import ../rules/verdict { astonished_at, rich_at }
+import ../rules/wagons
 import ../state
 import ../words
 
@@ -63,6 +64,12 @@ view Help(on.close) {
       <b>"Charge for a look. "</b>
       "Nobody pays twice, though a second, cheaper day brings those who held back. There are "
       "{sous_per_franc} sous to the franc."
+    </p>
+    <p>
+      <b>"Send wagons. "</b>
+      "For {words.francs(wagons.cost_per_stage)} a stage, a showing can fetch up to {wagons.seats} "
+      "people from a town that’s one road away, of {wagons.most_stages} stages at most. They pay "
+      "the same price, and the whole crowd takes the worse of the two towns’ moods."
     </p>
     <p>
       <b>"Lie with care. "</b>

@@ -4,7 +4,7 @@ import ./box_office { Price }
 import ./crowd { Mood }
 import ./giraffe { Giraffe }
 import ./itinerary { Itinerary, Stop, Visit }
-import ./journey { Journey }
+import ./journey { Journey, Move }
 import ./roads
 import ./rumor { Rumor, hours_per_day }
 import ./talk
@@ -140,13 +140,13 @@ pub fn loss_to_rumor(journey: Journey, rumor: Rumor) -> Int? {
 }
 
 // The same for the news that a showing would make, after which she leaves later and more tired.
-pub fn loss_to_showing(journey: Journey, price: Price) -> Int? {
+pub fn loss_to_showing(journey: Journey, price: Price, wagons_to: Town? = none) -> Int? {
   claim if result is some(points) { points <= journey.astonishment() }
 
   var shown = journey.foreseen()
   astonishment = shown.astonishment()
   old_news = shown.rumors.size
-  shown.play(:show(price)) catch _ { return none }
+  shown.play(Move.showing(price, wagons_to)) catch _ { return none }
   loss_by(likely_arrival(shown, :paris), try shown.rumors.get(old_news), astonishment)
 }
 
@@ -179,5 +179,10 @@ pub proof fn no_forecast_gives_away_the_weather(one: Journey, other: Journey, to
   claim stages_before_tiring(one, town) == stages_before_tiring(other, town)
   claim goes_hungry(one, town) == goes_hungry(other, town)
   claim every rumor: Rumor { loss_to_rumor(one, rumor) == loss_to_rumor(other, rumor) }
-  claim every price: Price { loss_to_showing(one, price) == loss_to_showing(other, price) }
+  claim every price: Price {
+    every wagons_to: Town? {
+      loss_to_showing(one, price, wagons_to: wagons_to)
+        == loss_to_showing(other, price, wagons_to: wagons_to)
+    }
+  }
 }
