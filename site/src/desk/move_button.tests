@@ -1,7 +1,7 @@
 // What the buttons promise is compared with what their moves do, all through random journeys.
 import json
-import test_tabs { BrowserTab }
-import ../helpers { hint, open_after, paris_warnings }
+import test_tabs { BrowserTab, css }
+import ../helpers { figures, hint, open_after, paris_warnings }
 import ../rules/box_office { Price }
 import ../rules/game { Game }
 import ../rules/giraffe { Lodging }
@@ -11,6 +11,7 @@ import ../rules/outlook { plain_arrival }
 import ../rules/rumor { Courier }
 import ../rules/talk
 import ../rules/towns { Town }
+import ../rules/wagons
 
 with test_tabs
 
@@ -116,4 +117,58 @@ test "at any price, a showing says how far its news goes and what it will have c
   }, journeys: 11)
 
   expect seen.size == 6
+}
+
+// Opens the gates, and compares all that the page forecast with the game that it then saves.
+fn expect_forecast_kept(tab: BrowserTab, before: Journey, town: Town, to: Town) -> Journey {
+  forecast = tab.texts(css("#forecast dd"))[1..]
+  (said, warnings) = (hint(tab, "Open the gates for a day"), paris_warnings(tab))
+  tab.click("Open the gates for a day")
+  tab.click("Skip ahead")
+  after = json.decode<Game>(tab.stored(:local, "game") else panic("nothing is saved")).latest()
+  locals = after.box_office.paid(town) - before.box_office.paid(town)
+  passengers = after.box_office.paid(to) - before.box_office.paid(to)
+  mood = after.journal.last()?.showing?.mood else panic("she wasn't shown")
+  expect forecast == [
+    (locals + passengers).with_commas(),
+    "{passengers}",
+    if locals + passengers == 0 { "–" } else { mood.label },
+    "{(after.purse - before.purse).with_commas()} fr",
+  ]
+  expect figures(tab)[1] == "{after.purse.with_commas()} fr"
+  if locals + passengers > 0 {
+    expect said.ends_with("Fatigue +{after.giraffe.fatigue - before.giraffe.fatigue}.")
+  }
+
+  news = after.rumors[before.rumors.size..]
+  expect [3, 6, 10].filter(reach => said.contains(" {reach} stages"))
+    == news.map(rumor => reach_of(rumor.courier))
+
+  // The warning goes by the weather that was shown before the day began.
+  var foreseen = before.foreseen()
+  foreseen.play(after.journal[before.journal.size].move)
+  loss = 100 - talk.astonishment(news, plain_arrival(foreseen, :paris) * 24)
+  points = min(loss, before.astonishment())
+  expect warnings
+    == if loss == 0 { [] } else { ["Paris will lose about {points} points of astonishment."] }
+  after
+}
+
+test "with wagons, the crowd, its mood, the money and the news are just what the page forecast" {
+  set_time_limit(240s)
+  var seen = Set<Courier>(), warnings_due_to_wagons = 0
+  on_each_arrival((tab, journey, town) => {
+    price = Price(town.top_price / 2)
+    offers = wagons.on_offer(town).filter(((_, cost)) => cost <= journey.purse)
+    (to, _) = offers.max_by(((other, _)) => journey.showing(other, price).crowd) else return
+    tab.click("Show her")
+    tab.type("Admission", "{price}")
+    warnings_without = paris_warnings(tab)
+    tab.click(to.label)
+    if paris_warnings(tab) != warnings_without { warnings_due_to_wagons += 1 }
+    after = expect_forecast_kept(tab, journey, town, to)
+    for rumor in after.rumors[journey.rumors.size..] { seen.add(rumor.courier) }
+  }, journeys: 11)
+
+  expect seen.size == 3 and warnings_due_to_wagons > 0
 }
