@@ -79,11 +79,12 @@ fn Showing.new(town: Town, price: Price, crowd: Int, anger: Percent, trip: Trip?
 }
 
 pub fn Audience.showing(self, box_office: BoxOffice, price: Price) -> Showing {
-  claim result.town == @town and result.price == price
+  claim result.town == @town and result.price == price and result.trip is none
   claim 0 <= result.crowd <= @town.residents - box_office.paid(@town)
   claim result.crowd == max(0, @willing(price) - box_office.paid(@town))
   claim 0 <= result.profit() and result.profit() * 20 <= result.crowd * price
   claim if result.crowd > 0 { result.anger == @anger(price) }
+  claim result.mood == mood_of(result.anger) and (result.crowd > 0 or result.anger == 0)
   claim if @talk.expects == :plain { result.mood == :delighted and result.refunds == 0 }
 
   crowd = box_office.newcomers(@town, @willing(price))
@@ -94,8 +95,31 @@ pub fn Audience.showing(self, box_office: BoxOffice, price: Price) -> Showing {
 // This showing, once wagons have brought as many as they hold of the crowd that she'd draw `away`.
 // A crowd of nobody has no anger, so it never sets the mood.
 pub fn Showing.joined_by(self, away: Showing, cost: Int) -> Showing {
+  claim result.town == @town and result.price == @price
+  claim result.trip == Trip { town: away.town, cost, passengers: min(away.crowd, 500) }
+  claim result.crowd == @crowd + result.passengers()
+  claim result.takings == result.crowd * @price / 20
+  claim result.refunds == result.takings * result.mood.refunds / 100
+  claim result.profit() == result.takings - result.refunds - cost
+
   trip = Trip { town: away.town, cost, passengers: min(away.crowd, wagons.seats) }
   Showing(@town, @price, @crowd + trip.passengers, max(@anger, away.anger), trip)
+}
+
+// The moods are listed from best to worst.
+pub proof fn the_worse_mood_wins(
+  here: Audience,
+  there: Audience,
+  box_office: BoxOffice,
+  price: Price,
+  cost: Int,
+) {
+  spec home = here.showing(box_office, price)
+  spec away = there.showing(box_office, price)
+  spec whole = home.joined_by(away, cost)
+  claim Int(whole.mood) == max(Int(home.mood), Int(away.mood))
+  claim if whole.passengers() == 0 { whole.mood == home.mood }
+  claim if whole.on_foot() == 0 { whole.mood == away.mood }
 }
 
 pub proof fn excitement_never_shrinks_a_crowd(calm: Audience, excitement: Percent, price: Price) {

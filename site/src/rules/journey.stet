@@ -202,6 +202,18 @@ pub fn Journey.showing(self, town: Town, price: Price, wagons_to: Town? = none) 
     result == at_home
   }
 
+  // Only those who have yet to see her come, from here or from the one other town.
+  claim result.town == town and result.on_foot() == at_home.crowd
+  claim 0 <= result.on_foot() <= town.residents - @box_office.paid(town)
+  claim result.trip?.town == wagons_to
+  claim if result.trip is some(trip) {
+    trip.town != town
+      and wagons.cost(town, trip.town) == trip.cost
+      and 0 <= trip.passengers <= trip.town.residents - @box_office.paid(trip.town)
+  }
+
+  claim 0 <= result.refunds <= result.takings and result.takings * 20 <= result.crowd * price
+
   showing = @showing_to_residents(town, price)
   to = wagons_to else return showing
   cost = wagons.cost(town, to) else panic("no wagons go there")
@@ -274,6 +286,15 @@ pub fn Journey.play(edit self, move: Move) {
     succeeds == (old @ending is none and old @town() is not none)
   }
 
+  // Wagons need a town that they go to, and their whole cost before the gates open.
+  claim if move is :show_with_wagons(_, to) {
+    succeeds
+      == (old @ending is none
+        and old @town() is some(town)
+        and wagons.cost(town, to) is some(cost)
+        and cost <= old @purse)
+  }
+
   claim if old @ending is not none { fails }
 
   // A rested giraffe never refuses a road.
@@ -307,6 +328,28 @@ pub fn Journey.play(edit self, move: Move) {
       and @journal.last()?.showing == drawn
   }
 
+  // With wagons or without, the showing that's held is the one that was forecast.
+  claim if succeeds
+      and move is :show(price) | :show_with_wagons(price, _)
+      and old @town() is some(town) {
+    forecast = (old self).showing(town, price, wagons_to: move.wagons_to())
+    @journal.last()?.showing == forecast and @purse == old @purse + forecast.profit()
+  }
+
+  // Wagons bring up to 500 of those who'd pay in their own town, who then count as having paid
+  // there. They take nobody from the crowd on foot, and never lose more than they cost.
+  claim if succeeds and move is :show_with_wagons(price, to) and old @town() is some(town) {
+    on_foot = (old self).audience_this_morning(town).showing(old @box_office, price).crowd
+    willing = (old self).audience_this_morning(to).showing(old @box_office, price).crowd
+    @box_office.paid(town) == old @box_office.paid(town) + on_foot
+      and @box_office.paid(to) == old @box_office.paid(to) + min(willing, 500)
+      and @journal.last()?.showing?.crowd == on_foot + min(willing, 500)
+      and @purse >= old @purse - (old self).cost(move)
+  }
+
+  // Nobody in Paris pays before her debut.
+  claim old @town() == :paris or @box_office.paid(:paris) == old @box_office.paid(:paris)
+
   claim if succeeds and @ending is some(:presented(at_debut)) {
     at_debut == (old self).astonishment_this_morning()
   }
@@ -321,13 +364,15 @@ pub fn Journey.play(edit self, move: Move) {
   // Money only comes from residents who are paying for their first sight.
   claim if move is :show(price) and old @town() is some(town) {
     (@purse - old @purse) * 20 <= (@box_office.paid(town) - old @box_office.paid(town)) * price
-  } else if move is :show_with_wagons(price, to) and old @town() is some(town) {
+  }
+
+  claim if move is :show_with_wagons(price, to) and old @town() is some(town) {
     sold = @box_office.paid(town) + @box_office.paid(to)
     (@purse - old @purse) * 20
       <= (sold - old @box_office.paid(town) - old @box_office.paid(to)) * price
-  } else {
-    @purse <= old @purse
   }
+
+  claim (is_showing and old @town() is not none) or @purse <= old @purse
 
   // A move only touches the stop that she's in, until they're all dropped.
   spec stops = old @itinerary.stops
