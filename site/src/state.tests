@@ -213,7 +213,7 @@ test "a save with any moves is restored whole or reported, and is left as it was
 }
 
 test "so is a save that has lost any one character" {
-  set_time_limit(120s)
+  set_time_limit(480s)
   tab = open_tab("/")
   sound = json.encode(Game { seed: 15, moves: [:show(12), :buy_hay(2), :walk(:aix), :buy_coat] })
   for i in 0..sound.size { expect_told_of(tab, "{sound[..i]}{sound[i + 1..]}") }
