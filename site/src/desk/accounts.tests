@@ -1,7 +1,9 @@
+import json
 import test_tabs { css }
-import ../helpers { lying_to_marseille, open_after, to_aix }
+import ../helpers { lying_to_marseille, open_after, open_save, to_aix }
 import ../rules/game { Game }
 import ../rules/journey { Move }
+import ../rules/model
 
 with test_tabs
 
@@ -48,4 +50,18 @@ test "a showing that only just pays for its wagons is still in the accounts" {
   journey = Game { seed: 1827, moves: to_aix + [Move.show_with_wagons(10, :toulon)] }.latest()
   expect lines_of([Entry { ..journey.journal[3], francs: 0 }]).map(line => line.francs)
     == [120, -120]
+}
+
+test "the accounts of a whole journey with wagons come to the purse" {
+  seed = each(0..3)
+  journey = model.play_with_wagons(seed)
+  tab = open_save(json.encode(Game { seed, moves: journey.journal.map(entry => entry.move) }))
+  tab.click("Accounts")
+  taken = journey.journal
+    .filter_map(entry => entry.showing)
+    .sum(showing => showing.takings - showing.refunds)
+  expect journey.journal.any(entry => entry.showing?.trip is not none)
+  expect tab.texts(css("#totals")) == [
+    "You’ve taken {words.francs(taken)} at the gates, and spent {words.francs(taken - journey.purse)}.",
+  ]
 }

@@ -295,7 +295,7 @@ test "wagons can be chosen on a phone with no sideways scrolling" {
   }
 }
 
-test "chosen wagons give way to another tab's spending, and to its day" {
+test "chosen wagons give way to another tab's spending, its day and its walk" {
   tab = open_after(to_aix)
   tab.click("Toulon")
   peddler = Move.hire(Commission { medium: :peddler(:paris), tale: :plain })
@@ -303,4 +303,10 @@ test "chosen wagons give way to another tab's spending, and to its day" {
   expect tab.is_disabled(open_gates) and hint(tab, open_gates) == "You can’t afford it."
   tab.store(:local, "game", json.encode(Game { seed: 1827, moves: to_aix + [Move.rest(:field)] }))
   expect tab.is_checked("No wagons") and tab.is_enabled(open_gates)
+
+  // No wagons go from Marseille to Avignon.
+  tab.click("Avignon")
+  walked = Game { seed: 1827, moves: to_aix + [Move.walk(:marseille)] }
+  tab.store(:local, "game", json.encode(walked))
+  expect tab.has_text(css("#audience"), "Marseille") and tab.is_checked("No wagons")
 }
