@@ -1,7 +1,8 @@
 import json
 import test_tabs { BrowserTab, css }
 import ../helpers {
-  add_stops, figures, hint, lying_to_marseille, open_after, paris_warnings, spend_time, to_aix,
+  add_stops, figures, hint, in_fontainebleau_on, late_warnings, lying_to_marseille, open_after,
+  paris_warnings, progress, spend_time, to_aix,
 }
 import ../rules/game { Game }
 import ../rules/giraffe { Bales }
@@ -154,6 +155,50 @@ test "the warning about Paris goes when the price leaves the crowd doubtful or s
 test "a riot far from Paris says how far it will be heard, and no more" {
   tab = open_after(lying_to_marseille)
   expect hint(tab, open_gates).contains("10 stages") and paris_warnings(tab) == []
+}
+
+test "a showing warns that she'd be late, even if she is already, and can still be held" {
+  (july, warnings, pace) = each(
+    (12, "", "about 14 July."),
+    (13, "After this showing she’d be about 1 day late.", "about 15 July."),
+    (14, "After this showing she’d be about 2 days late.", "1 day late!"),
+  )
+
+  tab = open_after(in_fontainebleau_on(july))
+  expect late_warnings(tab).join("") == warnings and tab.is_enabled(open_gates)
+  expect progress(tab).ends_with(pace)
+}
+
+test "the warning of being late counts the stop's showings that would be left" {
+  tab = open_after(in_fontainebleau_on(12))
+  add_stops(tab, ["Fontainebleau"])
+  tab.click("Show her")
+  expect late_warnings(tab) == []
+  tab.click("Itinerary")
+  tab.type("Showings in Fontainebleau", "2 showings")
+  tab.click("Show her")
+  expect late_warnings(tab) == ["After this showing she’d be about 1 day late."]
+}
+
+test "her debut on 15 July has no warning of being late" {
+  tab = open_after(in_fontainebleau_on(13) + [Move.walk(:paris)])
+  expect figures(tab)[0] == "15 July" and tab.is_enabled("Present her to Paris")
+  expect late_warnings(tab) == []
+}
+
+test "a riot's fatigue can make her late where an angry crowd's wouldn't" {
+  lie = Move.hire(Commission { medium: :handbills, tale: :monstrous })
+  rest = Move.rest(:field)
+  tab = open_after(
+    [Move.show(12)] + List.filled(14, rest) + [lie] + List.filled(4, rest) + [Move.buy_hay(8)]
+  )
+  expect figures(tab)[0] == "8 June" and progress(tab).ends_with("about 15 July.")
+  tab.click("Show her")
+  expect forecast_at(tab, 7)[..2] == ["739", "Angry"] and late_warnings(tab) == []
+  expect forecast_at(tab, 8)[..2] == ["560", "Rioting"]
+  expect late_warnings(tab) == ["After this showing she’d be about 1 day late."]
+  spend_time(tab, open_gates)
+  expect progress(tab).ends_with("she’ll be 1 day late!")
 }
 
 fn forecast_at(tab: BrowserTab, price: Int) -> List<Text> {
