@@ -3,7 +3,7 @@ import test_tabs { BrowserTab, css, open_blank_tab, wait }
 import ./rules/almanac
 import ./rules/game { Game }
 import ./rules/giraffe { Bales }
-import ./rules/journey { Move }
+import ./rules/journey { Journey, Move }
 import ./rules/publicity { Commission }
 import ./rules/towns { Town }
 
@@ -17,6 +17,12 @@ pub const lying_to_marseille: List<Move> = [
 
 // These fill the cart and take her to Aix, with 540 fr.
 pub const to_aix: List<Move> = [:show(8), :buy_hay(8), :walk(:aix)]
+
+// Takes the page to this point of a journey, as another tab's save would.
+pub fn jump_to(tab: BrowserTab, seed: Int, journey: Journey) {
+  moves = journey.journal.map(entry => entry.move)
+  tab.store(:local, "game", json.encode(Game { seed, moves, itinerary: journey.itinerary }))
+}
 
 // She's shown at 8 sous and the cart is filled before each town is left. She comes to Fontainebleau
 // on 23 June, and rests there until this day of July, with the cart filled whenever it's empty.

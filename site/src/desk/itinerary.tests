@@ -1,7 +1,7 @@
 import json
 import test_tabs { BrowserTab, css, open_tab, role, wait }
 import ../helpers {
-  add_stops, card_date, figures, listed, listed_dates, open_after, open_save, progress, spend_time,
+  add_stops, card_date, figures, jump_to, listed, listed_dates, open_after, open_save, progress, spend_time,
   stops,
 }
 import ../rules/almanac
@@ -211,8 +211,7 @@ test "through random journeys with stops, the list, the cards and Travel follow 
   for moments in model.planned_moments(seed).chunks(10) {
     journey = moments[0]
     if journey.town() == :paris { break }
-    moves = journey.journal.map(entry => entry.move)
-    tab.store(:local, "game", json.encode(Game { seed, moves, itinerary: journey.itinerary }))
+    jump_to(tab, seed, journey)
     lines = plain_timetable(journey)
     expect listed(tab) == lines.map(((town, day, opening)) => line_due(journey, town, day, opening))
 

@@ -1,13 +1,13 @@
 // What the buttons promise is compared with what their moves do, all through random journeys.
 import json
 import test_tabs { BrowserTab, css }
-import ../helpers { figures, hint, open_after, paris_warnings }
+import ../helpers { figures, hint, jump_to, late_warnings, open_after, paris_warnings }
 import ../rules/box_office { Price }
 import ../rules/game { Game }
 import ../rules/giraffe { Lodging }
-import ../rules/journey { Journey }
+import ../rules/journey { Journey, Move }
 import ../rules/model
-import ../rules/outlook { plain_arrival }
+import ../rules/outlook { plain_arrival, plain_timetable }
 import ../rules/rumor { Courier }
 import ../rules/talk
 import ../rules/towns { Town }
@@ -171,4 +171,46 @@ test "with wagons, the crowd, its mood, the money and the news are just what the
   }, journeys: 11)
 
   expect seen.size == 3 and warnings_due_to_wagons > 0
+}
+
+// Holds the showing, and counts how far the plain estimate for Paris is then past 15 July.
+fn days_late_after(take journey: Journey, move: Move) -> Int {
+  journey.play(move)
+  (plain_timetable(journey).last()?.1 else 0) - 56
+}
+
+test "through random journeys with stops, a showing warns just when it would leave her late" {
+  set_time_limit(240s)
+  tab = open_after([])
+  var seen = Set<Text>()
+  for seed in 0..12 {
+    for journey in model.planned_moments(seed).chunks(4).map(moments => moments[0]) {
+      town = journey.town() else continue
+      offers = wagons.on_offer(town).filter(((_, cost)) => cost <= journey.purse)
+      price = Price(1 + journey.journal.size % town.top_price)
+      to = offers.max_by(((other, _)) => journey.showing(other, price).anger)?.0
+      move = Move.showing(price, to)
+      late = days_late_after(journey.foreseen(), move)
+
+      // Mornings with days to spare are all alike.
+      if late < -2 and town != :paris { continue }
+      jump_to(tab, seed, journey)
+      tab.type("Admission", "{price}")
+      if town != :paris { tab.click(to?.label else "No wagons") }
+      due = "After this showing she’d be about {late.with_noun("day", "days")} late."
+      expect (seed, journey.day, late_warnings(tab))
+        == (seed, journey.day, if late > 0 { [due] } else { [] })
+
+      if town == :paris { seen.add("her debut") }
+      if late == 0 { seen.add("just in time") }
+      if late == 1 { seen.add("just late") }
+      if late <= 0 { continue }
+      if journey.day == 55 { seen.add("the last day") }
+      if journey.itinerary.current(journey.giraffe.place) is not none { seen.add("in a stop") }
+      if late != days_late_after(journey, move) { seen.add("later rain") }
+      if late != days_late_after(journey.foreseen(), :show(price)) { seen.add("angry passengers") }
+    }
+  }
+
+  expect seen.size == 7
 }
