@@ -56,6 +56,9 @@ pub view Exhibit(town: Town) {
   if outlook.loss_to_showing(state.journey, @price, wagons_to: @wagons_to) is some(points) {
     <p><strong>{words.loss_in_paris(points)}</strong></p>
   }
+  if outlook.days_late_after_showing(state.journey, @price, wagons_to: @wagons_to) is some(days) {
+    <p><strong>"After this showing she’d be about {words.days(days)} late."</strong></p>
+  }
   <MoveButton
     move={Move.showing(@price, @wagons_to)}
     label={if town == :paris { "Present her to Paris" } else { "Open the gates for a day" }}

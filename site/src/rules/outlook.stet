@@ -1,5 +1,5 @@
 // What the page tells a player about the days ahead. None of it counts rain that isn't shown yet.
-import ./almanac { Almanac }
+import ./almanac { Almanac, last_day }
 import ./box_office { Price }
 import ./crowd { Mood }
 import ./giraffe { Giraffe }
@@ -131,6 +131,16 @@ pub fn first_arrival(journey: Journey, town: Town) -> Arrival {
 }
 
 pub fn likely_arrival(journey: Journey, town: Town) -> Int { first_arrival(journey, town).day }
+
+// How far past 15 July her date for Paris would be once a showing is over, or none if she'd be in
+// time. Her debut may run into 16 July, and that isn't late.
+pub fn days_late_after_showing(journey: Journey, price: Price, wagons_to: Town? = none) -> Int? {
+  var shown = journey.foreseen()
+  if shown.town() == :paris { return none }
+  shown.play(Move.showing(price, wagons_to)) catch _ { return none }
+  arrival = likely_arrival(shown, :paris)
+  if arrival > last_day { arrival - last_day } else { none }
+}
 
 // What this news alone will have cost in Paris by her date there, or none if she'd get there first.
 pub fn loss_to_rumor(journey: Journey, rumor: Rumor) -> Int? {
