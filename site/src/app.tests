@@ -31,6 +31,7 @@ test "the instructions open and close" {
     "hay adds 2 more",
     "At 8 she won’t walk",
     "Add stops in the Itinerary tab",
+    "count the rain in the 7 days of weather that Travel shows. Later rain isn’t counted",
     "For 60 fr a stage, a showing can fetch up to 500 people",
   ] {
     expect tab.has_text(css(".help"), rule)

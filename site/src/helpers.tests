@@ -110,6 +110,14 @@ pub fn progress(tab: BrowserTab) -> Text {
   tab.texts(css(".progress")).join("")
 }
 
+// What Travel says of later rain, and then what the itinerary says.
+pub fn rain_notes(tab: BrowserTab) -> List<Text> {
+  ["Travel", "Itinerary"].map(name => {
+    tab.click(name)
+    tab.texts(css(".panel p")).filter(text => text.starts_with("Rain")).join("")
+  })
+}
+
 pub fn card_date(tab: BrowserTab, town: Str) -> Text {
   tab.press_in("Look at {town}", "enter")
   tab.texts(css("text.arrival")).join("")

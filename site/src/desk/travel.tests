@@ -1,5 +1,8 @@
 import test_tabs { css, wait }
-import ../helpers { add_stops, figures, hint, open_after, spend_time }
+import ../helpers {
+  add_stops, figures, hint, in_fontainebleau_on, late_warnings, listed_dates, open_after, progress,
+  rain_notes, spend_time,
+}
 import ../rules/journey { Move }
 
 with test_tabs
@@ -97,6 +100,23 @@ test "the date for Paris doesn't count rain that isn't shown yet" {
   tab = open_after([])
   tab.click("Travel")
   expect tab.is_visible("Paris is 18 stages away. At her usual pace she’d be there about 24 June.")
+}
+
+test "Travel and the itinerary name the day after which her date for Paris leaves out rain" {
+  dawdling = [Move.show(8)] + List.filled(18, Move.rest(:field)) + [Move.buy_hay(10)]
+  (moves, date, last_shown) =
+    each((List<Move>(), "24 June", "26 May"), (dawdling, "15 July", "14 June"))
+
+  tab = open_after(moves)
+  expect tab.value("Admission") == "8" and late_warnings(tab) == []
+  expect progress(tab).ends_with("about {date}.") and listed_dates(tab).last() == "Paris {date}"
+  note = "Rain after {last_shown} isn’t counted, and may delay her."
+  expect rain_notes(tab) == [note, note]
+}
+
+test "nothing is said of later rain once her date for Paris is among the days shown" {
+  tab = open_after(in_fontainebleau_on(13))
+  expect progress(tab).ends_with("about 15 July.") and rain_notes(tab) == ["", ""]
 }
 
 test "a wet field does her less good until she has a coat, which then wears" {
