@@ -1,8 +1,8 @@
 import json
 import test_tabs { BrowserTab, css, open_tab, role, wait }
 import ../helpers {
-  add_stops, card_date, figures, jump_to, listed, listed_dates, open_after, open_save, progress, spend_time,
-  stops,
+  add_stops, card_date, figures, jump_to, listed, listed_dates, open_after, open_save, progress,
+  rain_notes, spend_time, stops,
 }
 import ../rules/almanac
 import ../rules/game { Game }
@@ -225,4 +225,29 @@ test "through random journeys with stops, the list, the cards and Travel follow 
     expect progress(tab).contains(said)
     expect tab.texts(css(".move:has(.on-route) b")) == ["To {next.label}"]
   }
+}
+
+test "through random journeys, both tabs warn of later rain just when Paris is past the weather" {
+  set_time_limit(120s)
+  tab = open_after([])
+  var seen = Set<Int>()
+  for seed in 0..8 {
+    for journey in model.planned_moments(seed) {
+      (_, in_paris, _) = plain_timetable(journey).last() else break
+
+      // The weather that's shown ends six days off, so this is mostly tried around there.
+      days_off = in_paris - journey.day
+      if days_off is not 5..=8 and journey.journal.size % 40 != 0 { continue }
+      jump_to(tab, seed, journey)
+      tab.click("Travel")
+      shown = tab.texts(css(".weather li"))
+      is_among_them = shown.has(almanac.date(in_paris))
+      note = "Rain after {shown[shown.size - 1]} isn’t counted, and may delay her."
+      expect (seed, journey.day, rain_notes(tab))
+        == (seed, journey.day, if is_among_them { ["", ""] } else { [note, note] })
+      seen.add(days_off)
+    }
+  }
+
+  expect seen.has(6) and seen.has(7)
 }
