@@ -13,6 +13,7 @@ import ../rules/towns { Town }
 import ../state
 import ../words
 import ./focus
+import ./rain_note { RainNote }
 
 pub view Itinerary() {
   <div class="plan">
@@ -24,7 +25,7 @@ pub view Itinerary() {
         <p class="note">"She’s on the road into Paris, so there can be no more stops."</p>
       }
     </section>
-    <section><h3>"The towns ahead"</h3><Timetable/></section>
+    <section><h3>"The towns ahead"</h3><Timetable/><RainNote/></section>
   </div>
 }
 

@@ -1,7 +1,7 @@
 // The title, the aim of the game, and how to play it.
 import widgets/dialog
 import ../art/poster { Poster }
-import ../rules/almanac { last_day }
+import ../rules/almanac { forecast_days, last_day }
 import ../rules/box_office { sous_per_franc }
 import ../rules/giraffe { hardship, tired_at }
 import ../rules/rumor { Tale }
@@ -59,6 +59,11 @@ view Help(on.close) {
       "Add stops in the Itinerary tab or from a town’s card, and give each its days of waiting and "
       "its showings. The tab lists when she’d come to each town, and how excited she’d find it. "
       "Planning is free, the other dates follow it, and a peddler can go along her route."
+    </p>
+    <p>
+      <b>"Leave days to spare. "</b>
+      "Her dates count the rain in the {forecast_days} days of weather that Travel shows. Later rain "
+      "isn’t counted, and may delay her."
     </p>
     <p>
       <b>"Charge for a look. "</b>

@@ -8,6 +8,7 @@ import ../rules/towns { Town }
 import ../state
 import ../words
 import ./move_button { MoveButton }
+import ./rain_note { RainNote }
 
 pub view Travel() {
   <Weather/>
@@ -16,7 +17,7 @@ pub view Travel() {
     <section><h3>"Rest for a day"</h3><Lodgings/></section>
     if state.journey.town() is not none { <section><h3>"Buy"</h3><Market/></section> }
   </div>
-  <Progress/>
+  <div><Progress/><RainNote/></div>
 }
 
 view Weather() {

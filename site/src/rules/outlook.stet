@@ -1,5 +1,5 @@
 // What the page tells a player about the days ahead. None of it counts rain that isn't shown yet.
-import ./almanac { Almanac, last_day }
+import ./almanac { Almanac, forecast_days, last_day }
 import ./box_office { Price }
 import ./crowd { Mood }
 import ./giraffe { Giraffe }
@@ -131,6 +131,12 @@ pub fn first_arrival(journey: Journey, town: Town) -> Arrival {
 }
 
 pub fn likely_arrival(journey: Journey, town: Town) -> Int { first_arrival(journey, town).day }
+
+// The last day of weather that's shown, if her date for Paris is later and so leaves out some rain.
+pub fn rain_left_out_after(journey: Journey) -> Int? {
+  last_shown = journey.day + forecast_days - 1
+  if likely_arrival(journey, :paris) > last_shown { last_shown } else { none }
+}
 
 // How far past 15 July her date for Paris would be once a showing is over, or none if she'd be in
 // time. Her debut may run into 16 July, and that isn't late.
