@@ -1,8 +1,11 @@
 import json
-import test_tabs { css }
-import ../helpers { add_stops, figures, hint, listed, open_after, stops }
+import test_tabs { BrowserTab, css }
+import ../helpers {
+  add_stops, card_date, figures, hint, listed, open_after, open_save, stops, to_aix,
+}
 import ../rules/almanac
 import ../rules/game { Game }
+import ../rules/itinerary { Stop, planned }
 import ../rules/journey { Move }
 import ../rules/publicity { Commission }
 import ../rules/towns { Town }
@@ -105,6 +108,37 @@ test "a rumor's forecast is for the morning when her waiting is over, as the lis
   )
   tab.click("Send the peddler")
   expect listed(tab)[0] == ("Aix 22 May", "53% excited on 24 May")
+}
+
+// She has come to Aix, a stop with 4 days of waiting, and has rested for this many.
+fn waiting_in_aix(rests: Int) -> Text {
+  moves = to_aix + List.filled(rests, Move.rest(:field))
+  json.encode(planned([Stop { town: :aix, waiting: 4 }], moves))
+}
+
+// What the rumor that's being composed would do for her in a town, after the news of its timing.
+fn gain_in(tab: BrowserTab, town: Str) -> Text {
+  tab.click("Spread the word")
+  tab.type("Town", town)
+  tab.texts(css("#effect")).join("").cut_text(". ").1 else ""
+}
+
+test "a rumor for the stop that she's in is forecast for the end of the waiting that's left" {
+  (rests, gain) = each(
+    (0, "On 26 May she’d find it 52% excited, up from 32%."),
+    (1, "On 26 May she’d find it 47% excited, up from 32%."),
+    (4, "On 26 May she’d find it 32% excited, either way."),
+    (5, "On 27 May she’d find it 24% excited, either way."),
+  )
+
+  tab = open_save(waiting_in_aix(rests))
+  expect gain_in(tab, "Aix") == gain and card_date(tab, "Aix") == "She’s here"
+}
+
+test "the town that she's in is forecast for today once it's no longer a stop" {
+  tab = open_save(waiting_in_aix(0))
+  for label in ["Itinerary", "Remove Aix"] { tab.click(label) }
+  expect gain_in(tab, "Aix") == "On 22 May she’d find it 50% excited, either way."
 }
 
 test "a peddler can follow her route, and later changes to the stops don't affect him" {
