@@ -215,6 +215,29 @@ fn expect_plain_timetable(journey: Journey) {
   }
 }
 
+// Rests until she has no waiting left, and returns the day.
+fn end_of_waiting(take journey: Journey) -> Int? {
+  while journey.itinerary.current(journey.giraffe.place) is some(stop) and stop.waiting > 0 {
+    journey.play(:rest(:field))
+  }
+
+  if journey.ending is none { journey.day } else { none }
+}
+
+// A rumor's forecast for a town is for this morning, whether she's in it or it's ahead.
+fn expect_opening_days(journey: Journey) {
+  lines = plain_timetable(journey)
+  for town in Town.all {
+    due = if town == journey.town() {
+      end_of_waiting(journey) else continue
+    } else {
+      lines.first_where(line => line.0 == town)?.2 else plain_arrival(journey, town)
+    }
+
+    expect (town, first_arrival(journey, town).opening_day) == (town, due)
+  }
+}
+
 // Does just what the dates suppose, unless a crowd isn't calm or the journey ends.
 fn expect_first_date_kept(take journey: Journey) {
   next = timetable(journey).first() else return
@@ -233,6 +256,7 @@ fn expect_first_date_kept(take journey: Journey) {
 fn expect_planned_dates(seed: Int) {
   for journey in model.planned_moments(seed) {
     expect_plain_timetable(journey)
+    expect_opening_days(journey)
     expect_first_date_kept(journey)
   }
 }
