@@ -125,6 +125,6 @@ fn gain(rumor: Rumor, town: Town) -> Text {
   after = talk.in_town(sent + [rumor], town, hour).excitement
   change = if after == before { "either way" } else { "up from {before}%" }
   finding = "{almanac.date(arrival.opening_day)} she’d find it {after}% excited, {change}."
-  if arrival.opening_day == arrival.day { return " On {finding}" }
+  if arrival.opening_day == arrival.day or state.journey.town() == town { return " On {finding}" }
   " She’d come on {almanac.date(arrival.day)} and wait, and on {finding}"
 }

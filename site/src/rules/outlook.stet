@@ -119,11 +119,13 @@ pub fn timetable(journey: Journey) -> List<Arrival> {
   arrivals(journey, journey.itinerary.current(journey.giraffe.place), journey.route())
 }
 
+// The town that she's in is dated today, and has any waiting that's left if it's the first stop.
 // A town off the route is dated as if she left for it now, by the shortest way.
 pub fn first_arrival(journey: Journey, town: Town) -> Arrival {
   seen = journey.foreseen()
   if seen.town() == town {
-    return Arrival { town, day: seen.day, opening_day: seen.day }
+    waiting = seen.itinerary.current(seen.giraffe.place)?.waiting else 0
+    return Arrival { town, day: seen.day, opening_day: seen.day + waiting }
   }
 
   if timetable(seen).first_where(arrival => arrival.town == town) is some(first) { return first }
