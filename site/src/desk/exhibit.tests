@@ -355,3 +355,53 @@ test "chosen wagons give way to another tab's spending, its day and its walk" {
   tab.store(:local, "game", json.encode(walked))
   expect tab.has_text(css("#audience"), "Marseille") and tab.is_checked("No wagons")
 }
+
+// She's in Aix with 540 fr, and Toulon and 10 sous are chosen.
+fn open_with_wagons_chosen() -> BrowserTab {
+  tab = open_after(to_aix)
+  tab.click("Toulon")
+  tab.type("Admission", "10")
+  tab
+}
+
+test "the wagons and the price are kept through a look at each other tab of the desk" {
+  tab = open_with_wagons_chosen()
+  for name in ["Spread the word", "Travel", "Itinerary", "Accounts"] {
+    for label in [name, "Show her"] { tab.click(label) }
+    expect tab.is_checked("Toulon") and tab.value("Admission") == "10"
+  }
+
+  spend_time(tab, open_gates)
+  expect figures(tab)[1] == "1,208 fr"
+  expect tab.is_checked("No wagons") and tab.value("Admission") == "10"
+}
+
+test "a day spent on Travel drops the wagons, and only leaving the town drops the price" {
+  (labels, price) = each(
+    ("Open field", "10"),
+    ("Inn stable", "10"),
+    ("To Avignon", "11"),
+    ("To Marseille, To Aix", "13"),
+  )
+
+  tab = open_with_wagons_chosen()
+  for label in labels.split_text(", ") {
+    tab.click("Travel")
+    spend_time(tab, label)
+  }
+
+  tab.click("Show her")
+  expect tab.is_checked("No wagons") and tab.value("Admission") == price
+}
+
+test "wagons that can no longer be afforded stay chosen, and keep the gates shut" {
+  tab = open_with_wagons_chosen()
+  tab.click("Spread the word")
+  tab.type("Town", "Paris")
+  for label in ["Send the peddler", "Show her"] { tab.click(label) }
+  expect figures(tab)[1] == "90 fr" and tab.is_checked("Toulon")
+  expect tab.is_disabled(open_gates) and hint(tab, open_gates) == "You can’t afford the wagons."
+  (label, kept) = each(("Take it back", "668 fr"), ("No wagons", "538 fr"))
+  tab.click(label)
+  expect tab.is_enabled(open_gates) and tab.texts(css("#forecast dd")).last() == kept
+}
