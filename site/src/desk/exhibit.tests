@@ -1,4 +1,5 @@
 import json
+import random
 import test_tabs { BrowserTab, css }
 import ../helpers {
   add_stops, figures, hint, in_fontainebleau_on, late_warnings, lying_to_marseille, open_after,
@@ -6,7 +7,7 @@ import ../helpers {
 }
 import ../rules/game { Game }
 import ../rules/giraffe { Bales }
-import ../rules/journey { Move }
+import ../rules/journey { Journey, Move }
 import ../rules/publicity { Commission }
 import ../rules/roads
 import ../rules/rumor { Courier, Tale }
@@ -293,9 +294,12 @@ test "passengers who were lied to anger the whole crowd, unless none of them com
   expect latest_rumor(tab) == (Courier.grumblers, Town.aix)
 }
 
+fn saved_journey(tab: BrowserTab) -> Journey {
+  json.decode<Game>(tab.stored(:local, "game") else panic("nothing is saved")).latest()
+}
+
 fn latest_rumor(tab: BrowserTab) -> (Courier, Town) {
-  game = json.decode<Game>(tab.stored(:local, "game") else panic("nothing is saved"))
-  rumor = game.latest().rumors.last() else panic("there are no rumors")
+  rumor = saved_journey(tab).rumors.last() else panic("there are no rumors")
   (rumor.courier, rumor.origin)
 }
 
@@ -404,4 +408,78 @@ test "wagons that can no longer be afforded stay chosen, and keep the gates shut
   (label, kept) = each(("Take it back", "668 fr"), ("No wagons", "538 fr"))
   tab.click(label)
   expect tab.is_enabled(open_gates) and tab.texts(css("#forecast dd")).last() == kept
+}
+
+type Step = look_away | buy | take_back | show | rest | walk | reload
+
+// Presses one of these controls, if any can be pressed, and returns its label.
+fn press_any(tab: BrowserTab, labels: [Text], edit rng: random.Rng) -> Text? {
+  enabled = labels.filter(label => tab.is_visible(label) and tab.is_enabled(label))
+  if enabled.is_empty() { return none }
+  label = enabled[rng.below(enabled.size)]
+  tab.click(label)
+  if tab.is_visible("Skip ahead") { tab.click("Skip ahead") }
+  label
+}
+
+fn take_step(tab: BrowserTab, step: Step, edit rng: random.Rng) {
+  if step is :buy | :rest | :walk { tab.click("Travel") }
+  if step == :reload { tab.reload() }
+  labels: List<Text> = match step {
+    :look_away | :reload => ["Spread the word", "Travel", "Itinerary"]
+    :buy => ["A bale of hay", "Fill the cart", "A raincoat"]
+    :take_back => ["Take it back"]
+    :show => [open_gates]
+    :rest => ["Open field", "Inn stable", "Orangery"]
+    :walk => ["To Aix", "To Marseille"]
+  }
+
+  _ = press_any(tab, labels, edit rng)
+  tab.click("Show her")
+}
+
+fn choices(tab: BrowserTab) -> (Text, Text) {
+  (tab.value("Admission"), tab.texts(css("#wagons label:has(:checked) b")).join(""))
+}
+
+test "whatever is pressed, the wagons last until a day passes, and the price until she leaves" {
+  set_time_limit(120s)
+  var rng = random.new(each(0..4))
+  tab = open_after(to_aix)
+  for _ in 0..20 {
+    before = saved_journey(tab)
+    if rng.below(4) > 0 {
+      tab.type("Admission", "{1 + rng.below(16)}")
+      _ = press_any(tab, wagons_listed(tab)[1..], edit rng)
+    }
+
+    var (price, wagons_to) = choices(tab)
+    step = Step.all[rng.below(Step.all.size)]
+    take_step(tab, step, edit rng)
+    after = saved_journey(tab)
+    town = after.town() else panic("her road is one stage long")
+    if step == :reload or town != before.town() { price = "{town.top_price / 2}" }
+    if step == :reload or after.day != before.day { wagons_to = "No wagons" }
+    expect (step, choices(tab)) == (step, (price, wagons_to))
+  }
+}
+
+test "a new journey starts afresh, even in the same town on the same day" {
+  tab = open_after([:show(8)])
+  tab.click("Aix")
+  tab.type("Admission", "4")
+  if each(true, false) {
+    for label in ["Start over", "Abandon it"] { tab.click(label) }
+  } else {
+    tab.store(:local, "game", json.encode(Game { seed: 5, moves: [:show(8)] }))
+  }
+
+  expect choices(tab) == ("8", "No wagons")
+}
+
+test "the price is dropped when another tab has walked her out of the town and back" {
+  tab = open_with_wagons_chosen()
+  there_and_back = to_aix + [Move.walk(:marseille), :walk(:aix)]
+  tab.store(:local, "game", json.encode(Game { seed: 1827, moves: there_and_back }))
+  expect choices(tab) == ("13", "No wagons")
 }
