@@ -1,4 +1,5 @@
 // What the player is looking at and thinking of doing. None of this is saved.
+import ./rules/box_office { Price }
 import ./rules/outlook
 import ./rules/publicity { Commission, Medium }
 import ./rules/rumor { Courier, Rumor, Tale }
@@ -44,6 +45,38 @@ pub live tab = if @chosen_tab is some(chosen) and @open_tabs.has(chosen) {
 }
 
 pub fn turn_to(other: Tab) { @chosen_tab = other }
+
+// One stay in a town. If she leaves and comes back, that's another.
+data Stay { town: Town?, last_walk: Int? }
+
+live stay = Stay {
+  town: @here,
+  last_walk: state.journey.journal.last_where(entry => entry.move is :walk(_))?.day,
+}
+
+// Each choice says what it was made for, so it lapses at once, whichever tab moves her on.
+var chosen_price: (Price, Stay)? = none
+var chosen_wagons: (Town?, Stay, Int)? = none
+
+// This is none until a price is chosen, and lasts until she leaves the town.
+pub live price: Price? = if @chosen_price is some((sous, stay)) and stay == @stay {
+  sous
+} else {
+  none
+}
+
+// These last until a day passes, even if they can no longer be afforded.
+pub live wagons_to: Town? = if @chosen_wagons is some((to, stay, day))
+    and stay == @stay
+    and day == state.journey.day {
+  to
+} else {
+  none
+}
+
+pub fn choose_price(sous: Price) { @chosen_price = (sous, @stay) }
+
+pub fn choose_wagons(to: Town?) { @chosen_wagons = (to, @stay, state.journey.day) }
 
 pub table Carrier | label: Str  | courier: Courier | order: Str {
   peddler         | "Peddler"   | :peddler         | "Send the peddler"
@@ -95,5 +128,5 @@ task start_afresh_in_each_game {
   restart on state.seed
 
   (@chosen_town, @chosen_tab, @carrier, @tale) = (none, none, :peddler, :plain)
-  @prefers_her_route = false
+  (@prefers_her_route, @chosen_price, @chosen_wagons) = (false, none, none)
 }

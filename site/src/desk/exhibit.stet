@@ -1,4 +1,5 @@
 // Setting the admission fee and sending wagons, with a forecast of the crowd that they'd draw.
+import ../plans
 import ../rules/box_office { Price }
 import ../rules/crowd { Mood, Showing }
 import ../rules/journey { Move }
@@ -13,32 +14,26 @@ import ./choice { Choice }
 import ./move_button { MoveButton }
 
 pub view Exhibit(town: Town) {
-  var price = Price(town.top_price / 2)
-  var wagons_to: Town? = none
+  live price = plans.price else Price(town.top_price / 2)
+  live wagons_to = plans.wagons_to
   live showing = state.journey.showing(town, @price, wagons_to: @wagons_to)
-  live day = state.journey.day
-
-  task call_off_the_wagons {
-    restart on @day
-
-    @wagons_to = none
-  }
 
   <p id="audience">{describe_audience(town)}</p>
   if town != :paris {
-    <Wagons from={town} price={@price} chosen={edit @wagons_to}/>
+    <Wagons from={town} price={@price} chosen={@wagons_to}/>
   }
   <div class="booth">
     <div>
       <h3>"What you’d keep at each price"</h3>
-      <TakingsChart town={town} wagons_to={@wagons_to} price={edit @price}/>
+      <TakingsChart town={town} wagons_to={@wagons_to} price={@price}/>
       <input
         type="range"
         aria-label="Admission"
         aria-valuetext={words.sous(@price)}
         min="1"
         max={town.top_price}
-        value={edit @price}
+        value={@price}
+        on.input={plans.choose_price(value)}
       />
     </div>
     <dl id="forecast">
@@ -67,15 +62,15 @@ pub view Exhibit(town: Town) {
   />
 }
 
-view Wagons(from: Town, price: Price, edit chosen: Town?) {
+view Wagons(from: Town, price: Price, chosen: Town?) {
   <fieldset id="wagons">
     <legend><h3>"Send wagons to fetch a crowd"</h3></legend>
     <Choice
       group="wagons"
       label="No wagons"
       hint="Free"
-      is_chosen={@chosen is none}
-      on.choose={@chosen = none}
+      is_chosen={chosen is none}
+      on.choose={plans.choose_wagons(none)}
     />
     for (to, cost) in wagons.on_offer(from) key to {
       is_too_dear = not state.journey.allows(:show_with_wagons(price, to))
@@ -83,9 +78,9 @@ view Wagons(from: Town, price: Price, edit chosen: Town?) {
         group="wagons"
         label={to.label}
         hint={if is_too_dear { "Can’t afford {words.francs(cost)}" } else { words.francs(cost) }}
-        is_chosen={@chosen == to}
+        is_chosen={chosen == to}
         is_disabled={is_too_dear}
-        on.choose={@chosen = to}
+        on.choose={plans.choose_wagons(to)}
       />
     }
   </fieldset>
@@ -136,7 +131,7 @@ fn aftermath(mood: Mood) -> Text {
 }
 
 // What each price would bring in, colored by the mood that it would cause. A loss hangs down.
-view TakingsChart(town: Town, wagons_to: Town?, edit price: Price) {
+view TakingsChart(town: Town, wagons_to: Town?, price: Price) {
   live showings = List.filled_by(town.top_price, i => {
     state.journey.showing(town, Price(i + 1), wagons_to: wagons_to)
   })
@@ -152,12 +147,12 @@ view TakingsChart(town: Town, wagons_to: Town?, edit price: Price) {
       <rect
         class="mood-{showing.mood.name}"
         role="presentation"
-        class.chosen={showing.price == @price}
+        class.chosen={showing.price == price}
         x={showing.price * 10 - 9}
         y={if showing.profit() < 0 { @baseline } else { @baseline - length }}
         width="8"
         height={2 + length}
-        on.click={@price = showing.price}
+        on.click={plans.choose_price(showing.price)}
       />
     }
     if @deepest_loss > 0 { <path d="M0 {@baseline + 1}h{town.top_price * 10}"/> }

@@ -349,7 +349,7 @@ test "chosen wagons give way to another tab's spending, its day and its walk" {
   tab.click("Toulon")
   peddler = Move.hire(Commission { medium: :peddler(:paris), tale: :plain })
   tab.store(:local, "game", json.encode(Game { seed: 1827, moves: to_aix + [peddler] }))
-  expect tab.is_disabled(open_gates) and hint(tab, open_gates) == "You can’t afford it."
+  expect tab.is_disabled(open_gates) and hint(tab, open_gates) == "You can’t afford the wagons."
   tab.store(:local, "game", json.encode(Game { seed: 1827, moves: to_aix + [Move.rest(:field)] }))
   expect tab.is_checked("No wagons") and tab.is_enabled(open_gates)
 

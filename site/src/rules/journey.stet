@@ -46,6 +46,7 @@ pub table Refusal | reason: Str {
   cart_full       | "The cart won’t hold that much."
   coat_is_new     | "Her coat is as good as new."
   too_poor        | "You can’t afford it."
+  dear_wagons     | "You can’t afford the wagons."
 }
 
 // A line of the accounts. `place` is where she was before the move.
@@ -266,6 +267,7 @@ pub fn Journey.refusal(self, move: Move) -> Refusal? {
   if move == :rest(:orangery) and not town.is_city { return :no_orangery }
   if move is :buy_hay(bales) and @giraffe.hay + bales > cart_bales { return :cart_full }
   if move == :buy_coat and @giraffe.coat == coat_days { return :coat_is_new }
+  if move is :show_with_wagons(_, _) and @cost(move) > @purse { return :dear_wagons }
   if @cost(move) > @purse { :too_poor } else { none }
 }
 

@@ -39,7 +39,7 @@ test "each move that can't be made has its reason" {
 }
 
 test "wagons are refused unless they go there, and the purse has their cost beforehand" {
-  expect after([:show_with_wagons(8, :aix)]) fails Refusal.too_poor
+  expect after([:show_with_wagons(8, :aix)]) fails Refusal.dear_wagons
   for to in [Town.marseille, :avignon, :paris] {
     expect after([:show(8), :show_with_wagons(8, to)]) fails Refusal.no_wagons
   }
