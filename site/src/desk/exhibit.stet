@@ -74,12 +74,14 @@ view Wagons(from: Town, price: Price, chosen: Town?) {
     />
     for (to, cost) in wagons.on_offer(from) key to {
       is_too_dear = not state.journey.allows(:show_with_wagons(price, to))
+
+      // Tab enters the group at the chosen tile, so disabling that one would shut out the keyboard.
       <Choice
         group="wagons"
         label={to.label}
         hint={if is_too_dear { "Can’t afford {words.francs(cost)}" } else { words.francs(cost) }}
         is_chosen={chosen == to}
-        is_disabled={is_too_dear}
+        is_disabled={is_too_dear and chosen != to}
         on.choose={plans.choose_wagons(to)}
       />
     }

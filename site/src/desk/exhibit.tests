@@ -410,6 +410,16 @@ test "wagons that can no longer be afforded stay chosen, and keep the gates shut
   expect tab.is_enabled(open_gates) and tab.texts(css("#forecast dd")).last() == kept
 }
 
+test "a player at the keyboard can call off wagons that can no longer be afforded" {
+  tab = open_with_wagons_chosen()
+  tab.click("Spread the word")
+  tab.type("Town", "Paris")
+  for label in ["Send the peddler", "Show her"] { tab.click(label) }
+  tab.focus("Admission")
+  for key in ["shift+tab", "left", "left"] { tab.press(key) }
+  expect tab.is_checked("No wagons") and tab.is_disabled("Toulon") and tab.is_enabled(open_gates)
+}
+
 type Step = look_away | buy | take_back | show | rest | walk | reload
 
 // Presses one of these controls, if any can be pressed, and returns its label.
