@@ -420,6 +420,18 @@ test "a player at the keyboard can call off wagons that can no longer be afforde
   expect tab.is_checked("No wagons") and tab.is_disabled("Toulon") and tab.is_enabled(open_gates)
 }
 
+test "a showing keeps both its warnings while its wagons can't be afforded" {
+  tab = open_after(at_fontainebleau(:monstrous) + [Move.show(28)])
+  add_stops(tab, ["Marseille"])
+  for label in ["Show her", "Orléans"] { tab.click(label) }
+  warnings = tab.texts(css(".panel strong"))
+  tab.click("Spread the word")
+  tab.type("Town", "Le Puy")
+  for label in ["Send the peddler", "Show her"] { tab.click(label) }
+  expect tab.is_disabled(open_gates) and warnings.size == 2
+  expect tab.texts(css(".panel strong")) == warnings
+}
+
 type Step = look_away | buy | take_back | show | rest | walk | reload
 
 // Presses one of these controls, if any can be pressed, and returns its label.

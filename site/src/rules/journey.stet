@@ -170,6 +170,17 @@ pub fn Journey.foreseen(self) -> Journey {
   Journey { ..self, almanac: @almanac.as_shown(@day) }
 }
 
+// The same once a showing is over, or none if there can't be one. It leaves out the money, so that
+// wagons which can't be afforded yet are forecast like any others.
+pub fn Journey.foreseen_after_showing(self, price: Price, wagons_to: Town?) -> Journey? {
+  var shown = @foreseen()
+  refusal = shown.refusal(Move.showing(price, wagons_to))
+  if refusal is not none and refusal != :dear_wagons { return none }
+  shown.hold(shown.showing(shown.here(), price, wagons_to: wagons_to))
+  shown.end_day()
+  shown
+}
+
 // Paris and a town at the first hour of today. talk.stet proves that these depend only on the news
 // that has arrived by then.
 spec fn Journey.astonishment_this_morning(self) -> Percent { talk.astonishment(@rumors, @day * 24) }
@@ -401,7 +412,6 @@ pub fn Journey.play(edit self, move: Move) {
   match move {
     :show(price) | :show_with_wagons(price, _) => {
       showing = @showing(@here(), price, wagons_to: move.wagons_to())
-      @itinerary.count_showing(@giraffe.place)
       @hold(showing)
       entry = Entry { ..entry, francs: showing.profit(), showing }
     }
@@ -441,6 +451,7 @@ fn Journey.hold(edit self, showing: Showing) {
   // The passengers have paid as residents of their own town, so they won't pay again there.
   @box_office.admit(showing.town, showing.on_foot())
   if showing.trip is some(trip) { @box_office.admit(trip.town, trip.passengers) }
+  @itinerary.count_showing(@giraffe.place)
   @giraffe.pose(showing.mood.strain)
   if showing.town == :paris {
     @ending = :presented(@astonishment())

@@ -4,7 +4,7 @@ import ./box_office { Price }
 import ./crowd { Mood }
 import ./giraffe { Giraffe }
 import ./itinerary { Itinerary, Stop, Visit }
-import ./journey { Journey, Move }
+import ./journey { Journey }
 import ./roads
 import ./rumor { Rumor, hours_per_day }
 import ./talk
@@ -143,9 +143,8 @@ pub fn rain_left_out_after(journey: Journey) -> Int? {
 // How far past 15 July her date for Paris would be once a showing is over, or none if she'd be in
 // time. Her debut may run into 16 July, and that isn't late.
 pub fn days_late_after_showing(journey: Journey, price: Price, wagons_to: Town? = none) -> Int? {
-  var shown = journey.foreseen()
+  shown = try journey.foreseen_after_showing(price, wagons_to)
   if shown.town() == :paris { return none }
-  shown.play(Move.showing(price, wagons_to)) catch _ { return none }
   arrival = likely_arrival(shown, :paris)
   if arrival > last_day { arrival - last_day } else { none }
 }
@@ -161,11 +160,9 @@ pub fn loss_to_rumor(journey: Journey, rumor: Rumor) -> Int? {
 pub fn loss_to_showing(journey: Journey, price: Price, wagons_to: Town? = none) -> Int? {
   claim if result is some(points) { points <= journey.astonishment() }
 
-  var shown = journey.foreseen()
-  astonishment = shown.astonishment()
-  old_news = shown.rumors.size
-  shown.play(Move.showing(price, wagons_to)) catch _ { return none }
-  loss_by(likely_arrival(shown, :paris), try shown.rumors.get(old_news), astonishment)
+  shown = try journey.foreseen_after_showing(price, wagons_to)
+  news = try shown.rumors.get(journey.rumors.size)
+  loss_by(likely_arrival(shown, :paris), news, journey.astonishment())
 }
 
 // Paris can't lose more astonishment than it has.
