@@ -1,6 +1,8 @@
 import json
 import test_tabs { css, wait }
-import ../helpers { figures, lying_to_marseille, open_after, open_save, spend_time, stops }
+import ../helpers {
+  add_stops, card_date, figures, lying_to_marseille, open_after, open_save, spend_time, stops,
+}
 import ../rules/game { Game }
 import ../rules/itinerary { at_fontainebleau, planned, stops_at }
 import ../rules/journey { Journey, Move }
@@ -158,9 +160,34 @@ test "she lies down on the map too when she's tired" {
 
 test "a card says that no excitement is coming, until a rumor is drafted for that town" {
   tab = open_after([])
-  expect tab.is_visible("No excitement is on its way.")
+  expect tab.is_visible("No excitement by 6 June.")
   tab.click("Spread the word")
-  expect not tab.is_visible("No excitement is on its way.")
+  expect not tab.is_visible("No excitement by 6 June.")
+}
+
+test "every card has her date, and only one that's among the chart's days is marked" {
+  tab = open_after([])
+  dates = Town.all.map(town => card_date(tab, town.label))
+  expect dates[0] == "She’s here" and dates.count(date => date.starts_with("She’d come")) == 23
+  for (town, date, marks) in [
+    ("Lyon", "4 June", 1), ("Paris", "24 June", 0), ("Dijon", "14 June", 0),
+  ] {
+    expect (card_date(tab, town), tab.count(css("path.arrival")))
+      == ("She’d come about {date}", marks)
+  }
+
+  expect tab.is_visible("No excitement by 6 June.")
+}
+
+test "a card doesn't deny the news that will come after its chart ends" {
+  tab = open_after([:show(8), :show(4), :walk(:aix), :show(13)])
+  add_stops(tab, ["Toulon", "Gap", "Nîmes", "Grenoble", "Clermont", "Dijon", "Bourges"])
+  tab.click("Spread the word")
+  tab.type("Town", "Bourges")
+  for label in ["Along her route", "Send the peddler"] { tab.click(label) }
+  expect tab.has_text(css("#effect"), "Bourges hears on 14 June")
+  expect card_date(tab, "Bourges") == "She’d come about 23 August"
+  expect tab.is_visible("No excitement by 10 June.")
 }
 
 test "a card explains each temper" {
