@@ -216,9 +216,7 @@ test "through random journeys with stops, the list, the cards and Travel follow 
     expect listed(tab) == lines.map(((town, day, opening)) => line_due(journey, town, day, opening))
 
     (next, date, _) = lines[0]
-    if date < journey.day + 18 {
-      expect card_date(tab, next.label) == "She’d come about {almanac.date(date)}"
-    }
+    expect card_date(tab, next.label) == "She’d come about {almanac.date(date)}"
 
     in_paris = lines[lines.size - 1].1
     said = if in_paris > 56 { " {in_paris - 56} day" } else { " {almanac.date(in_paris)}." }

@@ -1,15 +1,18 @@
 import json
 import test_tabs { css, wait }
 import ../helpers {
-  add_stops, card_date, figures, lying_to_marseille, open_after, open_save, spend_time, stops,
+  add_stops, card_date, figures, jump_to, lying_to_marseille, open_after, open_save, spend_time,
+  stops,
 }
+import ../rules/almanac
 import ../rules/game { Game }
 import ../rules/itinerary { at_fontainebleau, planned, stops_at }
 import ../rules/journey { Journey, Move }
 import ../rules/model
-import ../rules/outlook
+import ../rules/outlook { plain_arrival, plain_timetable }
 import ../rules/publicity { Commission }
 import ../rules/roads
+import ../rules/talk
 import ../rules/towns { Town }
 
 with test_tabs
@@ -249,6 +252,31 @@ test "on a journey's last days, a card marks her coming to just the towns that s
   }
 
   expect seen.size == 4
+}
+
+test "through random journeys with stops, every card has her date and says how far it looks" {
+  set_time_limit(120s)
+  tab = open_after([])
+  var seen = Set<Int>()
+  for seed in 0..2 {
+    for journey in model.planned_moments(seed).chunks(25).map(moments => moments[0]) {
+      if not journey.can_plan() { break }
+      jump_to(tab, seed, journey)
+      lines = plain_timetable(journey)
+      days = List.filled_by(18, ahead => journey.day + ahead)
+      for town in Town.all.filter(other => other != journey.town()) {
+        day = lines.first_where(line => line.0 == town)?.1 else plain_arrival(journey, town)
+        expect (town, card_date(tab, town.label)) == (town, "She’d come about {almanac.date(day)}")
+        expect (town, tab.count(css("path.arrival")) == 1) == (town, days.has(day))
+        is_empty = days.all(other => talk.in_town(journey.rumors, town, other * 24).excitement == 0)
+        expect tab.texts(css("text.quiet"))
+          == if is_empty { ["No excitement by {almanac.date(days[17])}."] } else { [] }
+        seen.add(day - journey.day)
+      }
+    }
+  }
+
+  expect seen.has(17) and seen.has(18)
 }
 
 test "the map draws her route from where she is, and numbers the stops" {
