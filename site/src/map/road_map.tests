@@ -6,7 +6,7 @@ import ../helpers {
 }
 import ../rules/almanac
 import ../rules/game { Game }
-import ../rules/itinerary { at_fontainebleau, planned, stops_at }
+import ../rules/itinerary { Stop, at_fontainebleau, planned, stops_at }
 import ../rules/journey { Journey, Move }
 import ../rules/model
 import ../rules/outlook { plain_arrival, plain_timetable }
@@ -191,6 +191,26 @@ test "a card doesn't deny the news that will come after its chart ends" {
   expect tab.has_text(css("#effect"), "Bourges hears on 14 June")
   expect card_date(tab, "Bourges") == "She’d come about 23 August"
   expect tab.is_visible("No excitement by 10 June.")
+}
+
+test "on a phone, a card's date is inside it, above the chart and clear of the mark" {
+  set_time_limit(120s)
+  towns = Town.all.filter(town => town != :paris)
+  years_long = planned(towns.map(town => Stop { town, waiting: 7, showings: 3 }))
+  tab = open_save(json.encode(each(Game { seed: 1827 }, years_long)))
+  tab.resize(390, 800)
+  for town in Town.all {
+    tab.press_in("Look at {town.label}", "enter")
+    [card, date, grid] = ["#prospects", "text.arrival", ".grid"].map(
+      name => tab.bounding_box(css(name))
+    ) else panic("there are three")
+    expect card.x < date.x and date.x + date.width < card.x + card.width
+    expect date.y + date.height <= grid.y
+    if tab.count(css("path.arrival")) == 1 {
+      mark = tab.bounding_box(css("path.arrival"))
+      expect mark.x + mark.width < date.x or date.x + date.width < mark.x
+    }
+  }
 }
 
 test "a card explains each temper" {

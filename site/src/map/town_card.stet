@@ -73,8 +73,7 @@ view ExcitementChart(town: Town) {
     plans.draft.map(draft => forecast(state.journey.rumors + [draft], town, state.journey.day))
   live is_quiet = (@drafted else @sent).all(day => day.excitement == 0)
 
-  today = state.journey.day
-  arrival = outlook.likely_arrival(state.journey, town)
+  last_date = almanac.date(state.journey.day + chart_days - 1)
 
   <svg
     viewBox="0 0 {chart_days * day_width} 96"
@@ -84,15 +83,15 @@ view ExcitementChart(town: Town) {
     <path class="grid" d="M0 20h252M0 50h252M0 80h252"/>
     if @drafted is some(days) { <g class="drafted"><Bars days={days}/></g> }
     <g class="sent"><Bars days={@sent}/></g>
-    if outlook.can_go_to(state.journey, town) and arrival < today + chart_days {
-      <ArrivalMark day={arrival}/>
+    if outlook.can_go_to(state.journey, town) {
+      <Arrival day={outlook.likely_arrival(state.journey, town)}/>
     }
     if @is_quiet {
-      <text class="quiet" x="126" y="69" text-anchor="middle">"No excitement is on its way."</text>
+      <text class="quiet" x="126" y="69" text-anchor="middle">"No excitement by {last_date}."</text>
     }
     <text x="0" y="93">"Today"</text>
     <text x="126" y="93" text-anchor="middle">"excitement, day by day"</text>
-    <text x="252" y="93" text-anchor="end">{almanac.date(today + chart_days - 1)}</text>
+    <text x="252" y="93" text-anchor="end">{last_date}</text>
   </svg>
 }
 
@@ -109,12 +108,13 @@ view Bars(days: [Talk]) {
   }
 }
 
-view ArrivalMark(day: Int) {
+// A date that's past the chart's days is written at its end, with no mark.
+view Arrival(day: Int) {
   ahead = day - state.journey.day
-  x = ahead * day_width + day_width / 2
+  x = min(ahead * day_width + day_width / 2, chart_days * day_width)
   is_on_left = ahead < chart_days / 2
 
-  <path class="arrival" d="M{x} 4V{baseline}"/>
+  if ahead < chart_days { <path class="arrival" d="M{x} 4V{baseline}"/> }
   <text
     class="arrival"
     x={if is_on_left { x + 4 } else { x - 4 }}
