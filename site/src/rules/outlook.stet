@@ -238,6 +238,8 @@ pub proof fn no_showing_makes_her_late_unwarned(journey: Journey, price: Price, 
     prove shown.day == journey.day + 1
     prove forecast.day == journey.day + 1
     prove identical(shown.almanac, forecast.almanac)
+
+    // The forecast leaves her just as tired, and with the same stops, as the showing does.
     prove identical(shown.giraffe, forecast.giraffe)
     prove identical(shown.itinerary, forecast.itinerary)
     money_makes_no_difference(shown, forecast)
