@@ -1,14 +1,15 @@
 import json
 import test_tabs { BrowserTab, css, open_tab, wait }
-import ./helpers { figures, listed_dates, open_after, open_save, stops }
 import ./rules/almanac
 import ./rules/game { Game }
-import ./rules/itinerary { Stop, planned }
+import ./rules/itinerary { Stop }
 import ./rules/journey { Journey }
-import ./rules/model
 import ./rules/outlook
 import ./rules/talk
 import ./rules/towns { Town }
+import ./testing/helpers { figures, listed_dates, open_after, open_save, stops }
+import ./testing/journeys { planned }
+import ./testing/model
 
 with test_tabs
 

@@ -1,5 +1,5 @@
 import test_tabs { css }
-import ./helpers { open_after, spend_time }
+import ./testing/helpers { open_after, spend_time }
 
 with test_tabs
 

@@ -1,7 +1,7 @@
 import json
 import test_tabs { BrowserTab, css, open_tab, role, wait }
-import ./helpers { figures, hint, open_after, open_save, spend_time }
 import ./rules/journey { Journey }
+import ./testing/helpers { figures, hint, open_after, open_save, spend_time }
 
 with test_tabs
 

@@ -1,9 +1,10 @@
 import json
 import test_tabs { css }
-import ../helpers { lying_to_marseille, open_after, open_save, to_aix }
 import ../rules/game { Game }
 import ../rules/journey { Move }
-import ../rules/model
+import ../testing/helpers { open_after, open_save }
+import ../testing/journeys { lying_to_marseille, to_aix }
+import ../testing/model
 
 with test_tabs
 

@@ -1,9 +1,9 @@
 // Where the focus is after a button has been pressed.
 import json
 import test_tabs { BrowserTab, becomes_true, css, wait }
-import ../helpers { figures, open_after, open_save }
 import ../rules/game { Game }
 import ../rules/journey { Move }
+import ../testing/helpers { figures, open_after, open_save }
 
 with test_tabs
 

@@ -1,16 +1,16 @@
 import json
 import random
 import test_tabs { BrowserTab, css }
-import ../helpers {
-  add_stops, figures, hint, in_fontainebleau_on, late_warnings, lying_to_marseille, open_after,
-  paris_warnings, progress, spend_time, to_aix,
-}
 import ../rules/game { Game }
 import ../rules/giraffe { Bales }
 import ../rules/journey { Journey, Move }
 import ../rules/publicity { Commission }
 import ../rules/roads
 import ../rules/rumor { Courier, Tale }
+import ../testing/helpers {
+  add_stops, figures, hint, late_warnings, open_after, paris_warnings, progress, spend_time,
+}
+import ../testing/journeys { in_fontainebleau_on, lying_to_marseille, to_aix }
 
 with test_tabs
 

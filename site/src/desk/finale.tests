@@ -1,10 +1,10 @@
 import test_tabs { BrowserTab, css, wait }
-import ../helpers { figures, hint, open_after, spend_time }
 import ../rules/box_office { Price }
 import ../rules/game { Game }
 import ../rules/journey { Move }
 import ../rules/publicity { Commission, Medium }
 import ../rules/towns { Town }
+import ../testing/helpers { figures, hint, open_after, spend_time }
 
 with test_tabs
 

@@ -1,17 +1,17 @@
 import json
 import test_tabs { BrowserTab, css, open_tab, role, wait }
-import ../helpers {
+import ../rules/almanac
+import ../rules/game { Game }
+import ../rules/journey { Journey, Move }
+import ../rules/talk
+import ../rules/towns { Town }
+import ../testing/helpers {
   add_stops, card_date, figures, jump_to, listed, listed_dates, open_after, open_save, progress,
   rain_notes, spend_time, stops,
 }
-import ../rules/almanac
-import ../rules/game { Game }
-import ../rules/itinerary { at_fontainebleau }
-import ../rules/journey { Journey, Move }
-import ../rules/model
-import ../rules/outlook { plain_timetable }
-import ../rules/talk
-import ../rules/towns { Town }
+import ../testing/journeys { at_fontainebleau }
+import ../testing/model
+import ../testing/plain_dates { plain_timetable }
 
 with test_tabs
 

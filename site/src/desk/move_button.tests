@@ -1,17 +1,17 @@
 // What the buttons promise is compared with what their moves do, all through random journeys.
 import json
 import test_tabs { BrowserTab, css }
-import ../helpers { figures, hint, jump_to, late_warnings, open_after, paris_warnings }
 import ../rules/box_office { Price }
 import ../rules/game { Game }
 import ../rules/giraffe { Lodging }
 import ../rules/journey { Journey, Move }
-import ../rules/model
-import ../rules/outlook { plain_arrival, plain_timetable }
 import ../rules/rumor { Courier }
 import ../rules/talk
 import ../rules/towns { Town }
 import ../rules/wagons
+import ../testing/helpers { figures, hint, jump_to, late_warnings, open_after, paris_warnings }
+import ../testing/model
+import ../testing/plain_dates { plain_arrival, plain_timetable }
 
 with test_tabs
 

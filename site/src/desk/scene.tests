@@ -1,6 +1,7 @@
 import test_tabs { css }
-import ../helpers { figures, lying_to_marseille, open_after, spend_time }
 import ../rules/journey { Move }
+import ../testing/helpers { figures, open_after, spend_time }
+import ../testing/journeys { lying_to_marseille }
 
 with test_tabs
 

@@ -1,14 +1,15 @@
 import json
 import test_tabs { BrowserTab, css }
-import ../helpers {
-  add_stops, card_date, figures, hint, listed, open_after, open_save, stops, to_aix,
-}
 import ../rules/almanac
 import ../rules/game { Game }
-import ../rules/itinerary { Stop, planned }
+import ../rules/itinerary { Stop }
 import ../rules/journey { Move }
 import ../rules/publicity { Commission }
 import ../rules/towns { Town }
+import ../testing/helpers {
+  add_stops, card_date, figures, hint, listed, open_after, open_save, stops,
+}
+import ../testing/journeys { planned, to_aix }
 
 with test_tabs
 

@@ -1,7 +1,7 @@
 import test_tabs { css }
-import ../helpers { figures, open_after }
 import ../rules/journey { Move }
 import ../rules/publicity { Commission }
+import ../testing/helpers { figures, open_after }
 
 with test_tabs
 

@@ -1,9 +1,10 @@
 import test_tabs { css, wait }
-import ../helpers {
-  add_stops, figures, hint, in_fontainebleau_on, late_warnings, listed_dates, open_after, progress,
-  rain_notes, spend_time,
-}
 import ../rules/journey { Move }
+import ../testing/helpers {
+  add_stops, figures, hint, late_warnings, listed_dates, open_after, progress, rain_notes,
+  spend_time,
+}
+import ../testing/journeys { in_fontainebleau_on }
 
 with test_tabs
 

@@ -1,19 +1,20 @@
 import json
 import test_tabs { css, wait }
-import ../helpers {
-  add_stops, card_date, figures, jump_to, lying_to_marseille, open_after, open_save, spend_time,
-  stops,
-}
 import ../rules/almanac
 import ../rules/game { Game }
-import ../rules/itinerary { Stop, at_fontainebleau, planned, stops_at }
+import ../rules/itinerary { Stop }
 import ../rules/journey { Journey, Move }
-import ../rules/model
-import ../rules/outlook { plain_arrival, plain_timetable }
+import ../rules/outlook
 import ../rules/publicity { Commission }
 import ../rules/roads
 import ../rules/talk
 import ../rules/towns { Town }
+import ../testing/helpers {
+  add_stops, card_date, figures, jump_to, open_after, open_save, spend_time, stops,
+}
+import ../testing/journeys { at_fontainebleau, lying_to_marseille, planned, stops_at }
+import ../testing/model
+import ../testing/plain_dates { plain_arrival, plain_timetable }
 
 with test_tabs
 

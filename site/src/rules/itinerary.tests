@@ -1,7 +1,7 @@
+import ../testing/journeys { at_fontainebleau, planned, stops_at }
 import ./game { Game }
 import ./journey { Move }
 import ./publicity { Commission }
-import ./roads
 
 fn revised(revisions: [Revision]) -> Itinerary {
   var itinerary = Itinerary()
@@ -27,20 +27,6 @@ test towns_after {
 
 expect revised([:add(:aix)]).stops == [Stop { town: :aix, waiting: 0, showings: 1 }]
 
-// The first journey, with these stops planned on its first morning.
-pub fn planned(stops: [Stop], moves: [Move] = []) -> Game {
-  var game = Game { seed: 1827 }
-  for stop in stops {
-    game.plan(:add(stop.town))
-    game.plan(:set_stay(stop))
-  }
-
-  for move in moves { game.play(move) }
-  game
-}
-
-pub fn stops_at(towns: [Town]) -> List<Stop> { towns.map(town => Stop { town }) }
-
 fn stays_after(moves: [Move]) -> List<(Town, Int, Int)> {
   stops = [Stop { town: :aix, waiting: 2, showings: 2 }, Stop { town: :marseille, waiting: 1 }]
   game = planned(stops, [Move.show(8)] + moves)
@@ -60,20 +46,6 @@ test stays_after {
 test "a stop whose days are used up stays until she walks out" {
   days = List.filled(3, Move.rest(:field)) + List.filled(3, Move.show(8))
   expect stays_after([Move.walk(:aix)] + days) == [(:aix, 0, 0), (:marseille, 1, 1)]
-}
-
-// She has come by the shortest route, and has rested.
-pub fn at_fontainebleau() -> Game {
-  var game = Game { seed: 1827, moves: [:show(8)] }
-  for hop in roads.route(:marseille, :fontainebleau) {
-    for _ in 0..4 { game.play(:buy_hay(1)) }
-    while game.latest().town() != hop.to {
-      game.play(if game.latest().giraffe.is_tired() { :rest(:field) } else { :walk(hop.to) })
-    }
-  }
-
-  while game.latest().giraffe.is_tired() { game.play(:rest(:field)) }
-  game
 }
 
 test "the stops are dropped on the first stage of a road into Paris, and none can be added" {

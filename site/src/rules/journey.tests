@@ -1,5 +1,5 @@
-import ./rumor { Courier }
 import ./roads
+import ./rumor { Courier }
 
 fn after(moves: [Move]) -> Journey {
   var journey = Journey(1)

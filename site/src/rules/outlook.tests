@@ -1,8 +1,9 @@
+import ../testing/journeys { at_fontainebleau, planned, stops_at, wettest_seeds }
+import ../testing/model
+import ../testing/plain_dates { plain_arrival, plain_timetable }
 import ./game { Game }
-import ./itinerary { Revision, planned, stops_at }
-import ./model
+import ./itinerary { Revision }
 import ./publicity { Commission }
-import ./verdict { wettest_seeds }
 
 expect next_city(Journey(1)) == :avignon
 expect likely_arrival(Journey(1), :marseille) == 0
@@ -52,7 +53,7 @@ test "her wait in the first stop doesn't delay a town off the route, or the one 
 }
 
 test "a showing in the first stop isn't counted twice in its warning about Paris" {
-  var game = itinerary.at_fontainebleau()
+  var game = at_fontainebleau()
   for revision in [
     Revision.add(:fontainebleau),
     :set_stay(Stop { town: :fontainebleau, waiting: 4 }),
@@ -104,38 +105,6 @@ test "she comes to her next town on its date, if that's at most a week off" (see
   expect_next_dates_kept(seed)
 }
 
-// The estimate written again from README.md's words, with its own figures.
-pub fn plain_arrival(journey: Journey, town: Town) -> Int {
-  (from, next, walked) = match journey.giraffe.place {
-    :in_town(here) => (here, roads.route(here, town).first()?.to else return journey.day, 0)
-    :on_road(start, end, stages) => (start, end, stages)
-  }
-
-  animal = journey.giraffe
-  var day = journey.day, fatigue = Int(animal.fatigue), coat = Int(animal.coat)
-  for i, hop in [roads.Hop { from, to: next }] + roads.route(next, town) {
-    road = roads.between(hop.from, hop.to) else panic("a route follows the roads")
-    var stages = road.stages - (if i == 0 { walked } else { 0 })
-    if i > 0 { (day, fatigue) = (day + 1, min(12, fatigue + 1)) }
-    while stages > 0 {
-      if fatigue < 8 {
-        (stages, fatigue) = (stages - 1, fatigue + (if road.is_steep { 3 } else { 2 }))
-      } else {
-        fatigue -= 4
-      }
-
-      if i == 0 and day - journey.day >= animal.hay { fatigue += 2 }
-      if day - journey.day < 7 and journey.almanac.is_raining(day) {
-        if coat == 0 { fatigue += 2 } else { coat -= 1 }
-      }
-
-      (day, fatigue) = (day + 1, min(12, fatigue))
-    }
-  }
-
-  day
-}
-
 fn expect_plain_dates(seed: Int) {
   for journey in moments(seed) {
     for town in Town.all {
@@ -153,55 +122,6 @@ test "her dates are as good on the wettest journeys" {
     expect_next_dates_kept(seed)
     expect_plain_dates(seed)
   }
-}
-
-// The list written again from README.md's words. Each line has a town, her date there and the
-// morning on which her waiting is over.
-pub fn plain_timetable(journey: Journey) -> List<(Town, Int, Int)> {
-  animal = journey.giraffe
-  var stops = copy journey.itinerary.stops, lines = List<(Town, Int, Int)>()
-  var day = journey.day, fatigue = Int(animal.fatigue), coat = Int(animal.coat)
-  start: (Town, Town?, Int) = match animal.place {
-    :in_town(here) => (here, none, 0)
-    :on_road(from, to, stages) => (from, some(to), stages)
-  }
-
-  var (at, heading, walked) = start
-  while at != :paris {
-    var waiting = 0, showings = if lines.is_empty() { 0 } else { 1 }
-    if walked == 0 and stops.first()?.town == at {
-      stop = stops.remove(0)
-      (waiting, showings) = (stop.waiting, stop.showings)
-    }
-
-    if edit lines.last() is some(line) { line.2 += waiting }
-    to = heading.take() else roads.route(at, stops.first()?.town else :paris)[0].to
-    road = roads.between(at, to) else panic("a route follows the roads")
-    while walked < road.stages {
-      is_shown = waiting == 0 and showings > 0
-      if waiting > 0 {
-        (waiting, fatigue) = (waiting - 1, fatigue - 4)
-      } else if is_shown {
-        (showings, fatigue) = (showings - 1, fatigue + 1)
-      } else if fatigue >= 8 {
-        fatigue -= 4
-      } else {
-        (walked, fatigue) = (walked + 1, fatigue + (if road.is_steep { 3 } else { 2 }))
-      }
-
-      if lines.is_empty() and day - journey.day >= animal.hay { fatigue += 2 }
-      if not is_shown and day - journey.day < 7 and journey.almanac.is_raining(day) {
-        if coat == 0 { fatigue += 2 } else { coat -= 1 }
-      }
-
-      (day, fatigue) = (day + 1, fatigue.clamp(0, 12))
-    }
-
-    lines.push((to, day, day))
-    (at, walked) = (to, 0)
-  }
-
-  lines
 }
 
 fn expect_plain_timetable(journey: Journey) {

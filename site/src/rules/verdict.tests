@@ -1,6 +1,7 @@
 // Each later journey has its own weather and tempers. These tests look for a way to win it, with no
 // moves but those that a player has.
 import random { Rng }
+import ../testing/journeys { wettest_seeds }
 import ./almanac { Almanac, last_day }
 import ./box_office { Price }
 import ./giraffe { Bales }
@@ -93,16 +94,6 @@ fn finds_a_win(seed: Int) -> Bool {
 }
 
 test "any journey can be won" (seed: Int) { expect finds_a_win(seed) }
-
-// Of the billion seeds that the page draws from, these are all that have 44 wet days or more. A
-// usual journey has 15.
-pub const wettest_seeds = [
-  30291034, 44278721, 51321989, 52519045, 92815744, 96019761, 109336036, 141905924, 149692051,
-  151160561, 190504662, 193182070, 222661619, 234025753, 261145616, 276561898, 296282588, 312598945,
-  355591076, 379709507, 386052479, 401341471, 401393884, 405568039, 448782629, 459090331, 460312465,
-  608133102, 684063026, 694452904, 722136674, 793901787, 800801839, 807819585, 845552109, 861307263,
-  874754626, 886070728, 926111476, 957671724, 963927972,
-]
 
 test "even the wettest journeys can be won" {
   set_time_limit(120s)

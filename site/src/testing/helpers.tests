@@ -1,48 +1,13 @@
+// Opening the page, pressing its buttons and reading it back.
 import json
 import test_tabs { BrowserTab, css, open_blank_tab, wait }
-import ./rules/almanac
-import ./rules/game { Game }
-import ./rules/giraffe { Bales }
-import ./rules/journey { Journey, Move }
-import ./rules/publicity { Commission }
-import ./rules/towns { Town }
-
-// After these, Marseille would be angry at a price of up to 7 sous, and would riot at 8.
-pub const lying_to_marseille: List<Move> = [
-  :show(12),
-  :hire(Commission { medium: :handbills, tale: :monstrous }),
-  :rest(:field),
-  :rest(:field),
-]
-
-// These fill the cart and take her to Aix, with 540 fr.
-pub const to_aix: List<Move> = [:show(8), :buy_hay(8), :walk(:aix)]
+import ../rules/game { Game }
+import ../rules/journey { Journey, Move }
 
 // Takes the page to this point of a journey, as another tab's save would.
 pub fn jump_to(tab: BrowserTab, seed: Int, journey: Journey) {
   moves = journey.journal.map(entry => entry.move)
   tab.store(:local, "game", json.encode(Game { seed, moves, itinerary: journey.itinerary }))
-}
-
-// She's shown at 8 sous and the cart is filled before each town is left. She comes to Fontainebleau
-// on 23 June, and rests there until this day of July, with the cart filled whenever it's empty.
-pub fn in_fontainebleau_on(july: Int) -> List<Move> {
-  var game = Game { seed: 1827 }
-  for town in [Town.arles, :nimes, :le_puy, :clermont, :moulins, :nevers, :fontainebleau] {
-    game.play(:show(8))
-    game.play(:buy_hay(Bales(10 - game.latest().giraffe.hay)))
-    while game.latest().town() != town {
-      game.play(if game.latest().giraffe.is_tired() { :rest(:field) } else { :walk(town) })
-    }
-  }
-
-  expect almanac.date(game.latest().day) == "23 June"
-  while almanac.date(game.latest().day) != "{july} July" {
-    game.play(:rest(:field))
-    if game.latest().giraffe.hay == 0 { game.play(:buy_hay(10)) }
-  }
-
-  game.moves
 }
 
 pub fn open_save(text: Str) -> BrowserTab {

@@ -1,16 +1,16 @@
 // The game written again, plainly and with its own figures, to compare with the real one over whole
 // journeys. It shares only the towns, the routes between them and the almanac.
 import random { Rng }
-import ./almanac { Almanac }
-import ./box_office { Price }
-import ./crowd { Mood }
-import ./giraffe { Bales, Lodging }
-import ./itinerary { Revision, Showings, Stop, Waiting }
-import ./journey { Ending, Journey, Move }
-import ./publicity { Commission, Medium }
-import ./roads
-import ./rumor { Courier, Tale }
-import ./towns { Town }
+import ../rules/almanac { Almanac }
+import ../rules/box_office { Price }
+import ../rules/crowd { Mood }
+import ../rules/giraffe { Bales, Lodging }
+import ../rules/itinerary { Revision, Showings, Stop, Waiting }
+import ../rules/journey { Ending, Journey, Move }
+import ../rules/publicity { Commission, Medium }
+import ../rules/roads
+import ../rules/rumor { Courier, Tale }
+import ../rules/towns { Town }
 
 // That's the hours for a stage, and the excitement at best.
 table habits(courier: Courier) -> (Int, Int) {
