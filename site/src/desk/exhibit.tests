@@ -2,15 +2,16 @@ import json
 import random
 import test_tabs { BrowserTab, css }
 import ../rules/game { Game }
-import ../rules/giraffe { Bales }
 import ../rules/journey { Journey, Move }
 import ../rules/publicity { Commission }
-import ../rules/roads
 import ../rules/rumor { Courier, Tale }
+import ../rules/towns { Town }
 import ../testing/helpers {
   add_stops, figures, hint, late_warnings, open_after, paris_warnings, progress, spend_time,
 }
-import ../testing/journeys { in_fontainebleau_on, lying_to_marseille, to_aix }
+import ../testing/journeys {
+  in_fontainebleau_on, lying_to_marseille, moves_of, quietly_to, rested_in_fontainebleau, to_aix,
+}
 
 with test_tabs
 
@@ -105,28 +106,6 @@ test "the fatigue that's forecast counts a day without hay" {
   expect figures(tab)[3] == "9"
 }
 
-// She has come by the shortest route, with no rumors, and no showing since the first.
-fn quietly_to(town: Town) -> Game {
-  var game = Game { seed: 1827, moves: [:show(8)] }
-  for hop in roads.route(:marseille, town) {
-    if hop.from.hay_price <= 12 { game.play(:buy_hay(Bales(10 - game.latest().giraffe.hay))) }
-    while game.latest().town() != hop.to {
-      game.play(if game.latest().giraffe.is_tired() { :rest(:field) } else { :walk(hop.to) })
-    }
-  }
-
-  game
-}
-
-// She has come quietly, and has rested while a peddler told this tale in Fontainebleau alone.
-fn at_fontainebleau(tale: Tale) -> List<Move> {
-  var game = quietly_to(:fontainebleau)
-  game.play(:hire(Commission { medium: :peddler(:fontainebleau), tale }))
-  for _ in 0..4 { game.play(:rest(:field)) }
-  game.play(:buy_hay(Bales(10 - game.latest().giraffe.hay)))
-  game.moves
-}
-
 test "a showing warns of what its news will cost in Paris, and it costs that" {
   (tale, price, mood, points, astonishment) = each(
     (Tale.monstrous, "20", "Rioting", 26, "74%"),
@@ -134,7 +113,7 @@ test "a showing warns of what its news will cost in Paris, and it costs that" {
     (Tale.plain, "10", "Delighted", 2, "98%"),
   )
 
-  tab = open_after(at_fontainebleau(tale))
+  tab = open_after(rested_in_fontainebleau(told: tale))
   expect figures(tab)[2..] == ["10 bales", "0", "100%"]
   tab.type("Admission", price)
   expect tab.texts(css("#forecast dd"))[2] == mood
@@ -146,7 +125,7 @@ test "a showing warns of what its news will cost in Paris, and it costs that" {
 }
 
 test "the warning about Paris goes when the price leaves the crowd doubtful or small" {
-  tab = open_after(at_fontainebleau(:monstrous))
+  tab = open_after(rested_in_fontainebleau(told: :monstrous))
   for (price, crowd, warnings) in [("1", "1,480", 0), ("27", "313", 1), ("28", "269", 0)] {
     tab.type("Admission", price)
     expect (tab.texts(css("#forecast dd"))[1], paris_warnings(tab).size) == (crowd, warnings)
@@ -330,12 +309,12 @@ test "wagons only take short roads, and Paris has no part in them" {
     (Town.paris, ""),
   )
 
-  tab = open_after(quietly_to(town).moves)
+  tab = open_after(moves_of(quietly_to(town)))
   expect tab.has_text(css("#audience"), town.label) and wagons_listed(tab).join(", ") == listed
 }
 
 test "wagons can be chosen on a phone with no sideways scrolling" {
-  tab = open_after(each(to_aix, quietly_to(:lyon).moves))
+  tab = open_after(each(to_aix, moves_of(quietly_to(:lyon))))
   tab.resize(each(320, 390), 800)
   for label in wagons_listed(tab).reversed() {
     tab.click(label)
@@ -421,7 +400,7 @@ test "a player at the keyboard can call off wagons that can no longer be afforde
 }
 
 test "a showing keeps both its warnings while its wagons can't be afforded" {
-  tab = open_after(at_fontainebleau(:monstrous) + [Move.show(28)])
+  tab = open_after(rested_in_fontainebleau(told: :monstrous) + [Move.show(28)])
   add_stops(tab, ["Marseille"])
   for label in ["Show her", "Orléans"] { tab.click(label) }
   warnings = tab.texts(css(".panel strong"))

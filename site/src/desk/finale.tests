@@ -1,10 +1,10 @@
 import test_tabs { BrowserTab, css, wait }
 import ../rules/box_office { Price }
-import ../rules/game { Game }
-import ../rules/journey { Move }
+import ../rules/journey { Journey, Move }
 import ../rules/publicity { Commission, Medium }
 import ../rules/towns { Town }
 import ../testing/helpers { figures, hint, open_after, spend_time }
+import ../testing/journeys { moves_of, play_if_allowed, walk_to }
 
 with test_tabs
 
@@ -13,7 +13,7 @@ fn hurry(tab: BrowserTab, label: Str) {
   tab.click("Skip ahead")
 }
 
-fn walk_to(tab: BrowserTab, town: Str) {
+fn travel_to(tab: BrowserTab, town: Str) {
   tab.click("Travel")
   if not tab.is_disabled("Fill the cart") { tab.click("Fill the cart") }
   while tab.is_visible("To {town}") {
@@ -40,7 +40,7 @@ fn play_through(tab: BrowserTab, buys_rumors: Bool) {
   ] {
     hurry(tab, "Open the gates for a day")
     if buys_rumors { send_word_to(tab, town) }
-    walk_to(tab, town)
+    travel_to(tab, town)
   }
 
   expect tab.is_disabled("Travel") and tab.is_disabled("Spread the word")
@@ -88,32 +88,27 @@ test "a late journey ends, can be watched again, and can be left in the middle o
 // A gazette from Lyon gets to Paris weeks ahead of her. She waits at Troyes so as to arrive on the
 // last day.
 fn stale_journey(sends_peddlers: Bool) -> List<Move> {
-  var game = Game { seed: 1827, moves: [:show(8)] }
+  var journey = Journey(1827)
+  journey.play(:show(8))
   for town in [Town.aix, :avignon, :valence, :lyon, :chalon, :dijon, :troyes, :paris] {
-    while town == :paris and game.latest().day < 52 { game.play(:rest(:field)) }
-    if sends_peddlers {
-      game.play(:hire(Commission { medium: :peddler(town), tale: :plain }))
-    }
-
+    while town == :paris and journey.day < 52 { journey.play(:rest(:field)) }
+    if sends_peddlers { play_if_allowed(edit journey, the_truth_by(:peddler(town))) }
     if sends_peddlers and town == :paris {
       for medium in [Medium.handbills, :gazette] {
-        game.play(:hire(Commission { medium, tale: :plain }))
+        play_if_allowed(edit journey, the_truth_by(medium))
       }
     }
 
-    game.play(:buy_hay(4))
-    while game.latest().town() != town {
-      game.play(if game.latest().giraffe.is_tired() { :rest(:field) } else { :walk(town) })
-    }
-
-    game.play(:show(Price(town.top_price / 2)))
-    if town == :lyon {
-      game.play(:hire(Commission { medium: :gazette, tale: :plain }))
-    }
+    play_if_allowed(edit journey, :buy_hay(4))
+    walk_to(edit journey, town)
+    journey.play(:show(Price(town.top_price / 2)))
+    if town == :lyon { journey.play(the_truth_by(:gazette)) }
   }
 
-  game.moves
+  moves_of(journey)
 }
+
+fn the_truth_by(medium: Medium) -> Move { :hire(Commission { medium, tale: :plain }) }
 
 test "a rich journey that Paris has tired of falls short only in astonishment" {
   tab = open_after(stale_journey(true))

@@ -9,7 +9,7 @@ import ../testing/helpers {
   add_stops, card_date, figures, jump_to, listed, listed_dates, open_after, open_save, progress,
   rain_notes, spend_time, stops,
 }
-import ../testing/journeys { at_fontainebleau }
+import ../testing/journeys { rested_in_fontainebleau }
 import ../testing/model
 import ../testing/plain_dates { plain_timetable }
 
@@ -112,7 +112,7 @@ test "15 July itself isn't late" {
 }
 
 test "from the first stage of the road into Paris there are no stops, and none can be added" {
-  tab = open_save(json.encode(at_fontainebleau()))
+  tab = open_after(rested_in_fontainebleau())
   add_stops(tab, ["Orléans"])
   expect tab.texts(css(".timetable td > b")) == ["Orléans", "Paris"]
   tab.click("Travel")

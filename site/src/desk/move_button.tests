@@ -10,6 +10,7 @@ import ../rules/talk
 import ../rules/towns { Town }
 import ../rules/wagons
 import ../testing/helpers { figures, hint, jump_to, late_warnings, open_after, paris_warnings }
+import ../testing/journeys { step_toward }
 import ../testing/model
 import ../testing/plain_dates { plain_arrival, plain_timetable }
 
@@ -63,7 +64,7 @@ fn mornings_to(take journey: Journey, to: Town) -> List<Journey> {
   var mornings = List<Journey>()
   while journey.ending is none and journey.town() != to {
     mornings.push(journey)
-    journey.play(if journey.allows(:walk(to)) { :walk(to) } else { :rest(:field) })
+    step_toward(edit journey, to)
   }
 
   mornings

@@ -12,7 +12,9 @@ import ../rules/towns { Town }
 import ../testing/helpers {
   add_stops, card_date, figures, jump_to, open_after, open_save, spend_time, stops,
 }
-import ../testing/journeys { at_fontainebleau, lying_to_marseille, planned, stops_at }
+import ../testing/journeys {
+  lying_to_marseille, moves_of, planned, rested_in_fontainebleau, step_toward, stops_at,
+}
 import ../testing/model
 import ../testing/plain_dates { plain_arrival, plain_timetable }
 
@@ -243,10 +245,7 @@ fn could_set_out_for(take journey: Journey, town: Town) -> Bool {
       :on_road(_, to, _) => to
     }
 
-    journey.play(if journey.allows(:walk(next)) { :walk(next) } else { :rest(:field) }) catch _ {
-      return false
-    }
-
+    step_toward(edit journey, next) catch _ { return false }
     if journey.ending == :too_late { break }
   }
 
@@ -258,7 +257,7 @@ test "on a journey's last days, a card marks her coming to just the towns that s
   tab = open_after([])
   var seen = Set<(Bool, Bool)>()
   for seed in 0..4 {
-    moves = model.play_both(seed).journal.map(entry => entry.move)
+    moves = moves_of(model.play_both(seed))
     for count in moves.size - 4..=moves.size {
       game = Game { seed, moves: moves[..count] }
       journey = game.latest()
@@ -328,7 +327,7 @@ test "a town's card adds it as a stop, once, unless it's Paris" {
 }
 
 test "a card offers no stop on the road into Paris" {
-  var game = at_fontainebleau()
+  var game = planned([], rested_in_fontainebleau())
   game.moves.push(:walk(:paris))
   tab = open_save(json.encode(game))
   tab.click("Look at Orléans")

@@ -1,4 +1,4 @@
-import ../testing/journeys { at_fontainebleau, planned, stops_at }
+import ../testing/journeys { planned, rested_in_fontainebleau, stops_at }
 import ./game { Game }
 import ./journey { Move }
 import ./publicity { Commission }
@@ -49,7 +49,7 @@ test "a stop whose days are used up stays until she walks out" {
 }
 
 test "the stops are dropped on the first stage of a road into Paris, and none can be added" {
-  var game = at_fontainebleau()
+  var game = planned([], rested_in_fontainebleau())
   game.plan(:add(:orleans))
   var journey = game.latest()
   expect journey.itinerary.stops.size == 1

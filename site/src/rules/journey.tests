@@ -1,4 +1,4 @@
-import ./roads
+import ../testing/journeys { planned, rested_in_fontainebleau }
 import ./rumor { Courier }
 
 fn after(moves: [Move]) -> Journey {
@@ -101,19 +101,10 @@ test "the king's patience ends on 15 July" {
   expect journey.play(:rest(:field)) fails Refusal.ended
 }
 
-// She has come by the shortest way, and has waited a stage short of Paris until that day.
+// She has waited a stage short of Paris until that day.
 fn at_the_gates(day: Int) -> Journey {
-  var journey = Journey(1)
-  for hop in roads.route(:marseille, :paris) {
-    while journey.town() != hop.to
-        and journey.giraffe.place != :on_road(:fontainebleau, :paris, 1) {
-      hay = Move.buy_hay(Bales(cart_bales - journey.giraffe.hay))
-      if journey.purse == 0 { journey.play(:show(8)) }
-      if journey.allows(hay) and journey.giraffe.hay < 4 { journey.play(hay) }
-      journey.play(if journey.giraffe.is_tired() { :rest(:field) } else { :walk(hop.to) })
-    }
-  }
-
+  var journey = planned([], rested_in_fontainebleau()).latest()
+  journey.play(:walk(:paris))
   while journey.day < day { journey.play(:rest(:field)) }
   journey
 }

@@ -1,4 +1,4 @@
-import ../testing/journeys { at_fontainebleau, planned, stops_at, wettest_seeds }
+import ../testing/journeys { planned, rested_in_fontainebleau, stops_at, walk_to, wettest_seeds }
 import ../testing/model
 import ../testing/plain_dates { plain_arrival, plain_timetable }
 import ./game { Game }
@@ -53,7 +53,7 @@ test "her wait in the first stop doesn't delay a town off the route, or the one 
 }
 
 test "a showing in the first stop isn't counted twice in its warning about Paris" {
-  var game = at_fontainebleau()
+  var game = planned([], rested_in_fontainebleau())
   for revision in [
     Revision.add(:fontainebleau),
     :set_stay(Stop { town: :fontainebleau, waiting: 4 }),
@@ -82,12 +82,9 @@ fn moments(seed: Int) -> List<Journey> {
 
 // The day on which she does get to a town that's one road away, or none if the journey ends first.
 fn real_arrival(take journey: Journey, town: Town) -> Int? {
-  while journey.town() != town {
-    if not journey.allows(:rest(:field)) { return none }
-    journey.play(if journey.allows(:walk(town)) { :walk(town) } else { :rest(:field) })
-  }
-
-  journey.day
+  if journey.town() == :paris { return none }
+  walk_to(edit journey, town)
+  if journey.town() == town { journey.day } else { none }
 }
 
 fn expect_next_dates_kept(seed: Int) {

@@ -1,7 +1,7 @@
 // Each later journey has its own weather and tempers. These tests look for a way to win it, with no
 // moves but those that a player has.
 import random { Rng }
-import ../testing/journeys { wettest_seeds }
+import ../testing/journeys { play_if_allowed, walk_to, wettest_seeds }
 import ./almanac { Almanac, last_day }
 import ./box_office { Price }
 import ./giraffe { Bales }
@@ -24,10 +24,6 @@ fn modest_plan(tour: [Town]) -> List<Stop> {
   tour.map(town => Stop { town, tales: [:plain, none, none], price: Price(town.top_price / 2) })
 }
 
-fn play_if_allowed(edit journey: Journey, move: Move) {
-  if journey.allows(move) { journey.play(move) }
-}
-
 fn visit(edit journey: Journey, stop: Stop) {
   for i, medium in [Medium.peddler(stop.town), :handbills, :gazette] {
     if stop.tales[i] is some(tale) {
@@ -38,10 +34,7 @@ fn visit(edit journey: Journey, stop: Stop) {
   play_if_allowed(edit journey, :buy_hay(Bales(max(0, 6 - journey.giraffe.hay))))
   wet_days = [0, 1, 2, 3].count(ahead => journey.almanac.is_raining(journey.day + ahead))
   if wet_days > journey.giraffe.coat + 1 { play_if_allowed(edit journey, :buy_coat) }
-  while journey.ending is none and journey.town() != stop.town {
-    journey.play(if journey.giraffe.is_tired() { :rest(:field) } else { :walk(stop.town) })
-  }
-
+  walk_to(edit journey, stop.town)
   for _ in 0..stop.rests { play_if_allowed(edit journey, :rest(:field)) }
   play_if_allowed(edit journey, :show(stop.price))
 }

@@ -3,10 +3,11 @@ import json
 import test_tabs { BrowserTab, css, open_blank_tab, wait }
 import ../rules/game { Game }
 import ../rules/journey { Journey, Move }
+import ./journeys { moves_of }
 
 // Takes the page to this point of a journey, as another tab's save would.
 pub fn jump_to(tab: BrowserTab, seed: Int, journey: Journey) {
-  moves = journey.journal.map(entry => entry.move)
+  moves = moves_of(journey)
   tab.store(:local, "game", json.encode(Game { seed, moves, itinerary: journey.itinerary }))
 }
 

@@ -6,6 +6,7 @@ import ../rules/itinerary { Stop }
 import ../rules/journey { Journey, Move }
 import ../rules/publicity { Commission }
 import ../rules/roads
+import ../rules/rumor { Tale }
 import ../rules/towns { Town }
 
 // After these, Marseille would be angry at a price of up to 7 sous, and would riot at 8.
@@ -33,39 +34,72 @@ pub fn planned(stops: [Stop], moves: [Move] = []) -> Game {
 
 pub fn stops_at(towns: [Town]) -> List<Stop> { towns.map(town => Stop { town }) }
 
-// She has come by the shortest route, and has rested.
-pub fn at_fontainebleau() -> Game {
-  var game = Game { seed: 1827, moves: [:show(8)] }
-  for hop in roads.route(:marseille, :fontainebleau) {
-    for _ in 0..4 { game.play(:buy_hay(1)) }
-    while game.latest().town() != hop.to {
-      game.play(if game.latest().giraffe.is_tired() { :rest(:field) } else { :walk(hop.to) })
-    }
+pub fn moves_of(journey: Journey) -> List<Move> { journey.journal.map(entry => entry.move) }
+
+pub fn play_if_allowed(edit journey: Journey, move: Move) {
+  if journey.allows(move) { journey.play(move) }
+}
+
+// She walks a stage toward a town that's one road away, or rests in a field if she's tired.
+pub fn step_toward(edit journey: Journey, town: Town) {
+  journey.play(if journey.giraffe.is_tired() { :rest(:field) } else { :walk(town) })
+}
+
+// She goes on until she's there, or the journey ends.
+pub fn walk_to(edit journey: Journey, town: Town) {
+  while journey.ending is none and journey.town() != town { step_toward(edit journey, town) }
+}
+
+fn fill_cart(edit journey: Journey) {
+  play_if_allowed(edit journey, :buy_hay(Bales(10 - journey.giraffe.hay)))
+}
+
+fn by_shortest_route(town: Town, before_leaving: fn(edit Journey, Town)) -> Journey {
+  var journey = Journey(1827)
+  for hop in roads.route(:marseille, town) {
+    before_leaving(edit journey, hop.from)
+    walk_to(edit journey, hop.to)
   }
 
-  while game.latest().giraffe.is_tired() { game.play(:rest(:field)) }
-  game
+  journey
+}
+
+// She has come with no rumors and no showing since the first, and has bought hay where it's cheap.
+pub fn quietly_to(town: Town) -> Journey {
+  by_shortest_route(town, (edit journey, here) => {
+    if here == :marseille { journey.play(:show(8)) }
+    if here.hay_price <= 12 { fill_cart(edit journey) }
+  })
+}
+
+// She has come quietly, has rested for four days while a peddler told any tale in Fontainebleau
+// alone, and has a full cart.
+pub fn rested_in_fontainebleau(told: Tale? = none) -> List<Move> {
+  var journey = quietly_to(:fontainebleau)
+  if told is some(tale) {
+    journey.play(:hire(Commission { medium: :peddler(:fontainebleau), tale }))
+  }
+
+  for _ in 0..4 { journey.play(:rest(:field)) }
+  fill_cart(edit journey)
+  moves_of(journey)
 }
 
 // She's shown at 8 sous and the cart is filled before each town is left. She comes to Fontainebleau
 // on 23 June, and rests there until this day of July, with the cart filled whenever it's empty.
 pub fn in_fontainebleau_on(july: Int) -> List<Move> {
-  var game = Game { seed: 1827 }
-  for town in [Town.arles, :nimes, :le_puy, :clermont, :moulins, :nevers, :fontainebleau] {
-    game.play(:show(8))
-    game.play(:buy_hay(Bales(10 - game.latest().giraffe.hay)))
-    while game.latest().town() != town {
-      game.play(if game.latest().giraffe.is_tired() { :rest(:field) } else { :walk(town) })
-    }
+  var waiting = by_shortest_route(:fontainebleau, (edit journey, _) => {
+    journey.play(:show(8))
+    fill_cart(edit journey)
+  })
+
+  expect almanac.date(waiting.day) == "23 June"
+  while almanac.date(waiting.day) != "{july} July" {
+    waiting.play(:rest(:field))
+    if waiting.giraffe.hay == 0 { fill_cart(edit waiting) }
   }
 
-  expect almanac.date(game.latest().day) == "23 June"
-  while almanac.date(game.latest().day) != "{july} July" {
-    game.play(:rest(:field))
-    if game.latest().giraffe.hay == 0 { game.play(:buy_hay(10)) }
-  }
-
-  game.moves
+  moves_of(waiting)
 }
 
 // Of the billion seeds that the page draws from, these are all that have 44 wet days or more. A
