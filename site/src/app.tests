@@ -1,4 +1,3 @@
-import json
 import test_tabs { BrowserTab, css, open_tab, wait }
 import ./rules/almanac
 import ./rules/game { Game }
@@ -7,7 +6,9 @@ import ./rules/journey { Journey }
 import ./rules/outlook
 import ./rules/talk
 import ./rules/towns { Town }
-import ./testing/helpers { figures, listed_dates, open_after, open_save, stops }
+import ./testing/helpers {
+  figures, listed_dates, open_after, open_game, open_save, save_elsewhere, stops,
+}
 import ./testing/journeys { planned }
 import ./testing/model
 
@@ -94,7 +95,7 @@ test "a route that crosses France between each of 23 stops is listed whole, and 
   towns = Town.all.filter(town => town != :paris).sorted_by(town => town.y)
   zigzag = List.filled_by(23, i => towns[if i % 2 == 0 { i / 2 } else { 22 - i / 2 }])
   game = planned(zigzag.map(town => Stop { town, waiting: 7, showings: 3 }))
-  tab = open_save(json.encode(game))
+  tab = open_game(game)
   tab.resize(each(320, 390), 800)
   dates = listed_dates(tab)
   expect stops(tab).size == 23 and not tab.is_visible("Add the stop")
@@ -147,7 +148,7 @@ test "all through a random journey, the figures, the map and the roads on offer 
   var game = Game { seed }
   for entries in model.play_both(seed).journal.chunks(12) {
     for entry in entries { game.moves.push(entry.move) }
-    tab.store(:local, "game", json.encode(game))
+    save_elsewhere(tab, game)
     journey = game.latest()
     expect_figures_of(tab, journey)
     expect_map_of(tab, journey)

@@ -1,26 +1,24 @@
 import json
 import test_tabs { BrowserTab, css, open_tab, role, wait }
 import ./rules/journey { Journey }
-import ./testing/helpers { figures, hint, open_after, open_save, spend_time }
+import ./testing/helpers {
+  figures, hint, open_after, open_save, save_elsewhere, saved_game, spend_time,
+}
 
 with test_tabs
-
-fn saved_game(tab: BrowserTab) -> Game {
-  json.decode<Game>(tab.stored(:local, "game") else panic("nothing is saved"))
-}
 
 test "a walk that's being watched gives way to what another tab has saved" {
   tab = open_after([])
   tab.click("Travel")
   tab.click("To Arles")
   expect tab.is_visible("Skip ahead")
-  tab.store(:local, "game", json.encode(Game { seed: 1, moves: List.filled(5, Move.rest(:field)) }))
+  save_elsewhere(tab, Game { seed: 1, moves: List.filled(5, Move.rest(:field)) })
   expect figures(tab)[0] == "25 May" and not tab.is_visible("Skip ahead")
 }
 
 test "a tab that has missed another's showing can't charge the same people again" {
   tab = open_after([])
-  tab.store(:local, "game", json.encode(Game { seed: 1827, moves: [:show(8)] }), is_heard: false)
+  save_elsewhere(tab, Game { seed: 1827, moves: [:show(8)] }, is_heard: false)
   expect tab.texts(css("#forecast dd"))[1] == "1,750"
   tab.click("Open the gates for a day")
   wait(4s)
@@ -34,7 +32,7 @@ test "a tab that doesn't know that she's tired can't make her walk" {
   tab = open_after([:walk(:aix)])
   tab.click("Travel")
   tired = Game { seed: 1827, moves: [:walk(:aix), :walk(:gap), :walk(:gap)] }
-  tab.store(:local, "game", json.encode(tired), is_heard: false)
+  save_elsewhere(tab, tired, is_heard: false)
   tab.click("To Gap")
   wait(4s)
   expect saved_game(tab) == tired and tab.is_disabled("To Gap")
@@ -43,7 +41,7 @@ test "a tab that doesn't know that she's tired can't make her walk" {
 test "an old verdict's tab can't throw away the journey that another tab has begun" {
   tab = open_after(List.filled(56, :rest(:field)))
   begun = Game { seed: 5, moves: [:show(8), :walk(:aix)] }
-  tab.store(:local, "game", json.encode(begun), is_heard: false)
+  save_elsewhere(tab, begun, is_heard: false)
   tab.click("Land another giraffe")
   expect saved_game(tab) == begun and figures(tab)[..2] == ["22 May", "700 fr"]
 }
@@ -74,9 +72,9 @@ test "no button changes a journey that its tab hasn't shown" {
   labels = buttons(tab).filter(label => label is not "How to play" | "Watch the journey again")
   expect labels.size >= 2
   for label in labels {
-    tab.store(:local, "game", json.encode(shown))
+    save_elsewhere(tab, shown)
     tab.click(page)
-    tab.store(:local, "game", json.encode(unseen), is_heard: false)
+    save_elsewhere(tab, unseen, is_heard: false)
     tab.click(label)
     if tab.is_visible("Abandon it") { tab.click("Abandon it") }
     expect (label, saved_game(tab)) == (label, unseen)

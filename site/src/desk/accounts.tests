@@ -1,8 +1,7 @@
-import json
 import test_tabs { css }
 import ../rules/game { Game }
 import ../rules/journey { Move }
-import ../testing/helpers { open_after, open_save }
+import ../testing/helpers { open_after, open_game }
 import ../testing/journeys { lying_to_marseille, moves_of, to_aix }
 import ../testing/model
 
@@ -56,7 +55,7 @@ test "a showing that only just pays for its wagons is still in the accounts" {
 test "the accounts of a whole journey with wagons come to the purse" {
   seed = each(0..3)
   journey = model.play_with_wagons(seed)
-  tab = open_save(json.encode(Game { seed, moves: moves_of(journey) }))
+  tab = open_game(Game { seed, moves: moves_of(journey) })
   tab.click("Accounts")
   taken = journey.journal
     .filter_map(entry => entry.showing)

@@ -1,9 +1,8 @@
 // Where the focus is after a button has been pressed.
-import json
 import test_tabs { BrowserTab, becomes_true, css, wait }
 import ../rules/game { Game }
 import ../rules/journey { Move }
-import ../testing/helpers { figures, open_after, open_save }
+import ../testing/helpers { figures, open_after, open_game, save_elsewhere }
 
 with test_tabs
 
@@ -37,13 +36,13 @@ test "no button leaves a player at the keyboard without the focus" {
     (List.filled(56, Move.rest(:field)), "The verdict"),
   )
 
-  save = json.encode(Game { seed: 1827, moves })
-  page = open_save(save)
+  game = Game { seed: 1827, moves }
+  page = open_game(game)
   page.click(name)
   labels = page.texts(css(".move:enabled b, :is(figure, article, [role=alert]) button"))
   expect labels.size >= 2
   for label in labels {
-    page.store(:local, "game", save)
+    save_elsewhere(page, game)
     page.reload()
     page.click(name)
     page.press_in(label, "enter")

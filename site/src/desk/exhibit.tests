@@ -1,4 +1,3 @@
-import json
 import random
 import test_tabs { BrowserTab, css }
 import ../rules/game { Game }
@@ -7,7 +6,8 @@ import ../rules/publicity { Commission }
 import ../rules/rumor { Courier, Tale }
 import ../rules/towns { Town }
 import ../testing/helpers {
-  add_stops, figures, hint, late_warnings, open_after, paris_warnings, progress, spend_time,
+  add_stops, figures, hint, late_warnings, open_after, paris_warnings, progress, save_elsewhere,
+  saved_game, spend_time,
 }
 import ../testing/journeys {
   in_fontainebleau_on, lying_to_marseille, moves_of, quietly_to, rested_in_fontainebleau, to_aix,
@@ -273,12 +273,8 @@ test "passengers who were lied to anger the whole crowd, unless none of them com
   expect latest_rumor(tab) == (Courier.grumblers, Town.aix)
 }
 
-fn saved_journey(tab: BrowserTab) -> Journey {
-  json.decode<Game>(tab.stored(:local, "game") else panic("nothing is saved")).latest()
-}
-
 fn latest_rumor(tab: BrowserTab) -> (Courier, Town) {
-  rumor = saved_journey(tab).rumors.last() else panic("there are no rumors")
+  rumor = saved_game(tab).latest().rumors.last() else panic("there are no rumors")
   (rumor.courier, rumor.origin)
 }
 
@@ -327,15 +323,15 @@ test "chosen wagons give way to another tab's spending, its day and its walk" {
   tab = open_after(to_aix)
   tab.click("Toulon")
   peddler = Move.hire(Commission { medium: :peddler(:paris), tale: :plain })
-  tab.store(:local, "game", json.encode(Game { seed: 1827, moves: to_aix + [peddler] }))
+  save_elsewhere(tab, Game { seed: 1827, moves: to_aix + [peddler] })
   expect tab.is_disabled(open_gates) and hint(tab, open_gates) == "You can’t afford the wagons."
-  tab.store(:local, "game", json.encode(Game { seed: 1827, moves: to_aix + [Move.rest(:field)] }))
+  save_elsewhere(tab, Game { seed: 1827, moves: to_aix + [Move.rest(:field)] })
   expect tab.is_checked("No wagons") and tab.is_enabled(open_gates)
 
   // No wagons go from Marseille to Avignon.
   tab.click("Avignon")
   walked = Game { seed: 1827, moves: to_aix + [Move.walk(:marseille)] }
-  tab.store(:local, "game", json.encode(walked))
+  save_elsewhere(tab, walked)
   expect tab.has_text(css("#audience"), "Marseille") and tab.is_checked("No wagons")
 }
 
@@ -448,7 +444,7 @@ test "whatever is pressed, the wagons last until a day passes, and the price unt
   var rng = random.new(each(0..4))
   tab = open_after(to_aix)
   for _ in 0..20 {
-    before = saved_journey(tab)
+    before = saved_game(tab).latest()
     if rng.below(4) > 0 {
       tab.type("Admission", "{1 + rng.below(16)}")
       _ = press_any(tab, wagons_listed(tab)[1..], edit rng)
@@ -457,7 +453,7 @@ test "whatever is pressed, the wagons last until a day passes, and the price unt
     var (price, wagons_to) = choices(tab)
     step = Step.all[rng.below(Step.all.size)]
     take_step(tab, step, edit rng)
-    after = saved_journey(tab)
+    after = saved_game(tab).latest()
     town = after.town() else panic("her road is one stage long")
     if step == :reload or town != before.town() { price = "{town.top_price / 2}" }
     if step == :reload or after.day != before.day { wagons_to = "No wagons" }
@@ -472,7 +468,7 @@ test "a new journey starts afresh, even in the same town on the same day" {
   if each(true, false) {
     for label in ["Start over", "Abandon it"] { tab.click(label) }
   } else {
-    tab.store(:local, "game", json.encode(Game { seed: 5, moves: [:show(8)] }))
+    save_elsewhere(tab, Game { seed: 5, moves: [:show(8)] })
   }
 
   expect choices(tab) == ("8", "No wagons")
@@ -481,6 +477,6 @@ test "a new journey starts afresh, even in the same town on the same day" {
 test "the price is dropped when another tab has walked her out of the town and back" {
   tab = open_with_wagons_chosen()
   there_and_back = to_aix + [Move.walk(:marseille), :walk(:aix)]
-  tab.store(:local, "game", json.encode(Game { seed: 1827, moves: there_and_back }))
+  save_elsewhere(tab, Game { seed: 1827, moves: there_and_back })
   expect choices(tab) == ("13", "No wagons")
 }

@@ -7,7 +7,7 @@ import ../rules/talk
 import ../rules/towns { Town }
 import ../testing/helpers {
   add_stops, card_date, figures, jump_to, listed, listed_dates, open_after, open_save, progress,
-  rain_notes, spend_time, stops,
+  rain_notes, save_elsewhere, spend_time, stops,
 }
 import ../testing/journeys { rested_in_fontainebleau }
 import ../testing/model
@@ -182,7 +182,7 @@ test "two tabs share the stops, and one that has missed a save only catches up" 
   expect stops(first) == ["Lyon", "Dijon"]
   var unseen = Game { seed: 5 }
   unseen.plan(:add(:lyon))
-  first.store(:local, "game", json.encode(unseen), is_heard: false)
+  save_elsewhere(first, unseen, is_heard: false)
   if each(true, false) {
     first.type("Waiting in Lyon", "Wait 3 days")
   } else {

@@ -1,15 +1,16 @@
 // What the buttons promise is compared with what their moves do, all through random journeys.
-import json
 import test_tabs { BrowserTab, css }
 import ../rules/box_office { Price }
 import ../rules/game { Game }
 import ../rules/giraffe { Lodging }
 import ../rules/journey { Journey, Move }
-import ../rules/rumor { Courier }
+import ../rules/rumor { Courier, Rumor }
 import ../rules/talk
 import ../rules/towns { Town }
 import ../rules/wagons
-import ../testing/helpers { figures, hint, jump_to, late_warnings, open_after, paris_warnings }
+import ../testing/helpers {
+  figures, hint, jump_to, late_warnings, open_after, paris_warnings, save_elsewhere, saved_game,
+}
 import ../testing/journeys { step_toward }
 import ../testing/model
 import ../testing/plain_dates { plain_arrival, plain_timetable }
@@ -26,7 +27,7 @@ fn on_each_arrival(check: fn(BrowserTab, Journey, Town), journeys: Int = 4) {
       journey = game.latest()
       town = journey.town() else continue
       if entry.move is not :walk(_) or not journey.allows(:rest(:field)) { continue }
-      tab.store(:local, "game", json.encode(game))
+      save_elsewhere(tab, game)
       check(tab, journey, town)
     }
   }
@@ -96,24 +97,32 @@ table reach_of(courier: Courier) -> Int {
   else       => 10
 }
 
+// Compares what the page says of a showing's news, and of its cost in Paris, with the news that the
+// showing makes. Returns that news, and whether it costs anything.
+fn expect_news_forecast(tab: BrowserTab, journey: Journey, move: Move) -> (List<Rumor>, Bool) {
+  // The warning goes by the weather that's shown before the day begins.
+  var shown = journey.foreseen()
+  shown.play(move)
+  news = shown.rumors[journey.rumors.size..]
+  loss = 100 - talk.astonishment(news, plain_arrival(shown, :paris) * 24)
+  points = min(loss, journey.astonishment())
+
+  said = hint(tab, "Open the gates for a day")
+  expect [3, 6, 10].filter(reach => said.contains(" {reach} stages"))
+    == news.map(rumor => reach_of(rumor.courier))
+  expect paris_warnings(tab)
+    == if loss == 0 { [] } else { ["Paris will lose about {points} points of astonishment."] }
+  (news, loss > 0)
+}
+
 test "at any price, a showing says how far its news goes and what it will have cost in Paris" {
   set_time_limit(120s)
   var seen = Set<(Courier, Bool)>()
   on_each_arrival((tab, journey, town) => {
     for price in [2, town.top_price / 2, town.top_price * 2 / 3] {
-      var shown = journey.foreseen()
-      shown.play(:show(Price(price)))
-      news = shown.rumors[journey.rumors.size..]
-      loss = 100 - talk.astonishment(news, plain_arrival(shown, :paris) * 24)
-      points = min(loss, journey.astonishment())
-
       tab.type("Admission", "{price}")
-      said = hint(tab, "Open the gates for a day")
-      expect [3, 6, 10].filter(reach => said.contains(" {reach} stages"))
-        == news.map(rumor => reach_of(rumor.courier))
-      expect paris_warnings(tab)
-        == if loss == 0 { [] } else { ["Paris will lose about {points} points of astonishment."] }
-      for rumor in news { seen.add((rumor.courier, loss > 0)) }
+      (news, costs) = expect_news_forecast(tab, journey, :show(Price(price)))
+      for rumor in news { seen.add((rumor.courier, costs)) }
     }
   }, journeys: 11)
 
@@ -121,12 +130,20 @@ test "at any price, a showing says how far its news goes and what it will have c
 }
 
 // Opens the gates, and compares all that the page forecast with the game that it then saves.
-fn expect_forecast_kept(tab: BrowserTab, before: Journey, town: Town, to: Town) -> Journey {
+fn expect_forecast_kept(
+  tab: BrowserTab,
+  before: Journey,
+  town: Town,
+  price: Price,
+  to: Town,
+) -> Journey {
+  move = Move.showing(price, to)
+  (news, _) = expect_news_forecast(tab, before, move)
   forecast = tab.texts(css("#forecast dd"))[1..]
-  (said, warnings) = (hint(tab, "Open the gates for a day"), paris_warnings(tab))
+  said = hint(tab, "Open the gates for a day")
   tab.click("Open the gates for a day")
   tab.click("Skip ahead")
-  after = json.decode<Game>(tab.stored(:local, "game") else panic("nothing is saved")).latest()
+  after = saved_game(tab).latest()
   locals = after.box_office.paid(town) - before.box_office.paid(town)
   passengers = after.box_office.paid(to) - before.box_office.paid(to)
   mood = after.journal.last()?.showing?.mood else panic("she wasn't shown")
@@ -141,17 +158,7 @@ fn expect_forecast_kept(tab: BrowserTab, before: Journey, town: Town, to: Town) 
     expect said.ends_with("Fatigue +{after.giraffe.fatigue - before.giraffe.fatigue}.")
   }
 
-  news = after.rumors[before.rumors.size..]
-  expect [3, 6, 10].filter(reach => said.contains(" {reach} stages"))
-    == news.map(rumor => reach_of(rumor.courier))
-
-  // The warning goes by the weather that was shown before the day began.
-  var foreseen = before.foreseen()
-  foreseen.play(after.journal[before.journal.size].move)
-  loss = 100 - talk.astonishment(news, plain_arrival(foreseen, :paris) * 24)
-  points = min(loss, before.astonishment())
-  expect warnings
-    == if loss == 0 { [] } else { ["Paris will lose about {points} points of astonishment."] }
+  expect after.journal.last()?.move == move and after.rumors[before.rumors.size..] == news
   after
 }
 
@@ -167,7 +174,7 @@ test "with wagons, the crowd, its mood, the money and the news are just what the
     warnings_without = paris_warnings(tab)
     tab.click(to.label)
     if paris_warnings(tab) != warnings_without { warnings_due_to_wagons += 1 }
-    after = expect_forecast_kept(tab, journey, town, to)
+    after = expect_forecast_kept(tab, journey, town, price, to)
     for rumor in after.rumors[journey.rumors.size..] { seen.add(rumor.courier) }
   }, journeys: 11)
 

@@ -1,4 +1,3 @@
-import json
 import test_tabs { BrowserTab, css }
 import ../rules/almanac
 import ../rules/game { Game }
@@ -7,7 +6,7 @@ import ../rules/journey { Move }
 import ../rules/publicity { Commission }
 import ../rules/towns { Town }
 import ../testing/helpers {
-  add_stops, card_date, figures, hint, listed, open_after, open_save, stops,
+  add_stops, card_date, figures, hint, listed, open_after, open_game, saved_game, stops,
 }
 import ../testing/journeys { planned, to_aix }
 
@@ -112,9 +111,9 @@ test "a rumor's forecast is for the morning when her waiting is over, as the lis
 }
 
 // She has come to Aix, a stop with 4 days of waiting, and has rested for this many.
-fn waiting_in_aix(rests: Int) -> Text {
+fn waiting_in_aix(rests: Int) -> Game {
   moves = to_aix + List.filled(rests, Move.rest(:field))
-  json.encode(planned([Stop { town: :aix, waiting: 4 }], moves))
+  planned([Stop { town: :aix, waiting: 4 }], moves)
 }
 
 // What the rumor that's being composed would do for her in a town, after the news of its timing.
@@ -132,12 +131,12 @@ test "a rumor for the stop that she's in is forecast for the end of the waiting 
     (5, "On 27 May she’d find it 24% excited, either way."),
   )
 
-  tab = open_save(waiting_in_aix(rests))
+  tab = open_game(waiting_in_aix(rests))
   expect gain_in(tab, "Aix") == gain and card_date(tab, "Aix") == "She’s here"
 }
 
 test "the town that she's in is forecast for today once it's no longer a stop" {
-  tab = open_save(waiting_in_aix(0))
+  tab = open_game(waiting_in_aix(0))
   for label in ["Itinerary", "Remove Aix"] { tab.click(label) }
   expect gain_in(tab, "Aix") == "On 22 May she’d find it 50% excited, either way."
 }
@@ -157,8 +156,7 @@ test "a peddler can follow her route, and later changes to the stops don't affec
   tab.reload()
   expect figures(tab)[1] == "475 fr"
 
-  saved = json.decode<Game>(tab.stored(:local, "game") else panic("nothing is saved"))
-  news = saved.latest().rumors[2]
+  news = saved_game(tab).latest().rumors[2]
   expect [Town.aix, :gap, :avignon]
       .filter_map(town => news.arrival(town))
       .map(hour => almanac.date(hour / 24))

@@ -1,4 +1,3 @@
-import json
 import test_tabs { css, wait }
 import ../rules/almanac
 import ../rules/game { Game }
@@ -10,7 +9,7 @@ import ../rules/roads
 import ../rules/talk
 import ../rules/towns { Town }
 import ../testing/helpers {
-  add_stops, card_date, figures, jump_to, open_after, open_save, spend_time, stops,
+  add_stops, card_date, figures, jump_to, open_after, open_game, save_elsewhere, spend_time, stops,
 }
 import ../testing/journeys {
   lying_to_marseille, moves_of, planned, rested_in_fontainebleau, step_toward, stops_at,
@@ -200,7 +199,7 @@ test "on a phone, a card's date is inside it, above the chart and clear of the m
   set_time_limit(120s)
   towns = Town.all.filter(town => town != :paris)
   years_long = planned(towns.map(town => Stop { town, waiting: 7, showings: 3 }))
-  tab = open_save(json.encode(each(Game { seed: 1827 }, years_long)))
+  tab = open_game(each(Game { seed: 1827 }, years_long))
   tab.resize(390, 800)
   for town in Town.all {
     tab.press_in("Look at {town.label}", "enter")
@@ -261,7 +260,7 @@ test "on a journey's last days, a card marks her coming to just the towns that s
     for count in moves.size - 4..=moves.size {
       game = Game { seed, moves: moves[..count] }
       journey = game.latest()
-      tab.store(:local, "game", json.encode(game))
+      save_elsewhere(tab, game)
       for town in Town.all.filter(other => outlook.stages_to(journey, other) <= 4) {
         tab.press_in("Look at {town.label}", "enter")
         is_marked = tab.count(css("text.arrival")) == 1
@@ -300,7 +299,7 @@ test "through random journeys with stops, every card has her date and says how f
 }
 
 test "the map draws her route from where she is, and numbers the stops" {
-  tab = open_save(json.encode(planned(stops_at([:avignon, :lyon]), [:walk(:aix), :walk(:gap)])))
+  tab = open_game(planned(stops_at([:avignon, :lyon]), [:walk(:aix), :walk(:gap)]))
   paths = List.filled_by(tab.count(css(".route path")), i => {
     tab.attribute(css(".route path:nth-of-type({i + 1})"), "d") else ""
   })
@@ -329,13 +328,13 @@ test "a town's card adds it as a stop, once, unless it's Paris" {
 test "a card offers no stop on the road into Paris" {
   var game = planned([], rested_in_fontainebleau())
   game.moves.push(:walk(:paris))
-  tab = open_save(json.encode(game))
+  tab = open_game(game)
   tab.click("Look at Orléans")
   expect tab.count(css("#prospects button")) == 0 and tab.count(css(".route path")) == 1
 }
 
 test "a finished journey has no route or stops, even while it's watched again" {
-  tab = open_save(json.encode(planned(stops_at([:lyon]), List.filled(56, Move.rest(:field)))))
+  tab = open_game(planned(stops_at([:lyon]), List.filled(56, Move.rest(:field))))
   if each(false, true) { tab.click("Watch the journey again") }
   expect tab.count(css(".route, .stop-number, #prospects button")) == 0
 }

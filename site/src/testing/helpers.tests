@@ -5,12 +5,6 @@ import ../rules/game { Game }
 import ../rules/journey { Journey, Move }
 import ./journeys { moves_of }
 
-// Takes the page to this point of a journey, as another tab's save would.
-pub fn jump_to(tab: BrowserTab, seed: Int, journey: Journey) {
-  moves = moves_of(journey)
-  tab.store(:local, "game", json.encode(Game { seed, moves, itinerary: journey.itinerary }))
-}
-
 pub fn open_save(text: Str) -> BrowserTab {
   tab = open_blank_tab()
   tab.store(:local, "game", text)
@@ -19,11 +13,27 @@ pub fn open_save(text: Str) -> BrowserTab {
   tab
 }
 
+pub fn open_game(game: Game) -> BrowserTab { open_save(json.encode(game)) }
+
 // Opens the page on a game in which these moves have been made.
 pub fn open_after(moves: [Move], seed: Int = 1827) -> BrowserTab {
   var game = Game { seed }
   for move in moves { game.play(move) }
-  open_save(json.encode(game))
+  open_game(game)
+}
+
+pub fn saved_game(tab: BrowserTab) -> Game {
+  json.decode<Game>(tab.stored(:local, "game") else panic("nothing is saved"))
+}
+
+// Saves a game as another tab would. A tab that's frozen doesn't hear of that.
+pub fn save_elsewhere(tab: BrowserTab, game: Game, is_heard: Bool = true) {
+  tab.store(:local, "game", json.encode(game), is_heard: is_heard)
+}
+
+// Takes the page to this point of a journey.
+pub fn jump_to(tab: BrowserTab, seed: Int, journey: Journey) {
+  save_elsewhere(tab, Game { seed, moves: moves_of(journey), itinerary: journey.itinerary })
 }
 
 // Presses a button, and waits for as long as the longest walk takes.
