@@ -1,7 +1,7 @@
 import random
 import test_tabs { BrowserTab, css }
 import ../rules/game { Game }
-import ../rules/journey { Journey, Move }
+import ../rules/journey { Move }
 import ../rules/publicity { Commission }
 import ../rules/rumor { Courier, Tale }
 import ../rules/towns { Town }

@@ -5,7 +5,7 @@ import ../testing/journeys { play_if_allowed, walk_to, wettest_seeds }
 import ./almanac { Almanac, last_day }
 import ./box_office { Price }
 import ./giraffe { Bales }
-import ./journey { Journey, Move }
+import ./journey { Journey }
 import ./publicity { Commission, Medium }
 import ./rumor { Tale }
 import ./towns { Town }
