@@ -7,7 +7,7 @@ import ./rules/outlook
 import ./rules/talk
 import ./rules/towns { Town }
 import ./testing/helpers {
-  figures, listed_dates, open_after, open_game, open_save, save_elsewhere, stops,
+  figures, listed_dates, open_after, open_game, open_gates, open_save, save_elsewhere, stops,
 }
 import ./testing/journeys { planned }
 import ./testing/model
@@ -56,8 +56,8 @@ test "starting over asks first" {
 test "two tabs that play at the same time share one journey" {
   first = open_tab("/")
   second = open_tab("/")
-  first.click("Open the gates for a day")
-  second.click("Open the gates for a day")
+  first.click(open_gates)
+  second.click(open_gates)
   wait(2s)
   expect figures(first) == ["22 May", "700 fr", "1 bale", "2", "100%"]
   expect figures(second) == figures(first)

@@ -1,7 +1,48 @@
-import test_tabs { css }
-import ./testing/helpers { open_after, spend_time }
+// How long each of the player's choices lasts.
+import random
+import test_tabs { BrowserTab, css }
+import ./rules/game { Game }
+import ./rules/journey { Move }
+import ./rules/publicity { Commission }
+import ./testing/helpers {
+  figures, hint, open_after, open_gates, open_with_wagons_chosen, save_elsewhere, saved_game,
+  spend_time, wagons_listed,
+}
+import ./testing/journeys { to_aix }
 
 with test_tabs
+
+fn price_and_wagons(page: BrowserTab) -> (Text, Text) {
+  (page.value("Admission"), page.texts(css("#wagons label:has(:checked) b")).join(""))
+}
+
+type Step = look_away | buy | take_back | show | rest | walk | reload
+
+// Presses one of these controls, if any can be pressed, and returns its label.
+fn press_any(page: BrowserTab, labels: [Text], edit rng: random.Rng) -> Text? {
+  enabled = labels.filter(label => page.is_visible(label) and page.is_enabled(label))
+  if enabled.is_empty() { return none }
+  label = enabled[rng.below(enabled.size)]
+  page.click(label)
+  if page.is_visible("Skip ahead") { page.click("Skip ahead") }
+  label
+}
+
+fn take_step(page: BrowserTab, step: Step, edit rng: random.Rng) {
+  if step is :buy | :rest | :walk { page.click("Travel") }
+  if step == :reload { page.reload() }
+  labels: List<Text> = match step {
+    :look_away | :reload => ["Spread the word", "Travel", "Itinerary"]
+    :buy => ["A bale of hay", "Fill the cart", "A raincoat"]
+    :take_back => ["Take it back"]
+    :show => [open_gates]
+    :rest => ["Open field", "Inn stable", "Orangery"]
+    :walk => ["To Aix", "To Marseille"]
+  }
+
+  _ = press_any(page, labels, edit rng)
+  page.click("Show her")
+}
 
 test "the card moves on to the next city once she reaches the town that it showed" {
   page = open_after([])
@@ -34,4 +75,92 @@ test "a rumor is only drawn in outline while it's being composed" {
   expect page.count(css(".draft")) == 1 and page.count(css(".drafted")) == 1
   page.click("Travel")
   expect page.count(css(".draft")) == 0 and page.count(css(".drafted")) == 0
+}
+
+test "the wagons and the price are kept through a look at each other tab of the desk" {
+  page = open_with_wagons_chosen()
+  for name in ["Spread the word", "Travel", "Itinerary", "Accounts"] {
+    for label in [name, "Show her"] { page.click(label) }
+    expect page.is_checked("Toulon") and page.value("Admission") == "10"
+  }
+
+  spend_time(page, open_gates)
+  expect figures(page)[1] == "1,208 fr"
+  expect page.is_checked("No wagons") and page.value("Admission") == "10"
+}
+
+test "a day spent on Travel drops the wagons, and only leaving the town drops the price" {
+  (labels, sous) = each(
+    ("Open field", "10"),
+    ("Inn stable", "10"),
+    ("To Avignon", "11"),
+    ("To Marseille, To Aix", "13"),
+  )
+
+  page = open_with_wagons_chosen()
+  for label in labels.split_text(", ") {
+    page.click("Travel")
+    spend_time(page, label)
+  }
+
+  page.click("Show her")
+  expect page.is_checked("No wagons") and page.value("Admission") == sous
+}
+
+test "chosen wagons give way to another tab's spending, its day and its walk" {
+  page = open_after(to_aix)
+  page.click("Toulon")
+  peddler = Move.hire(Commission { medium: :peddler(:paris), tale: :plain })
+  save_elsewhere(page, Game { seed: 1827, moves: to_aix + [peddler] })
+  expect page.is_disabled(open_gates) and hint(page, open_gates) == "You can’t afford the wagons."
+  save_elsewhere(page, Game { seed: 1827, moves: to_aix + [Move.rest(:field)] })
+  expect page.is_checked("No wagons") and page.is_enabled(open_gates)
+
+  // No wagons go from Marseille to Avignon.
+  page.click("Avignon")
+  walked = Game { seed: 1827, moves: to_aix + [Move.walk(:marseille)] }
+  save_elsewhere(page, walked)
+  expect page.has_text(css("#audience"), "Marseille") and page.is_checked("No wagons")
+}
+
+test "the price is dropped when another tab has walked her out of the town and back" {
+  page = open_with_wagons_chosen()
+  there_and_back = to_aix + [Move.walk(:marseille), :walk(:aix)]
+  save_elsewhere(page, Game { seed: 1827, moves: there_and_back })
+  expect price_and_wagons(page) == ("13", "No wagons")
+}
+
+test "a new journey starts afresh, even in the same town on the same day" {
+  page = open_after([:show(8)])
+  page.click("Aix")
+  page.type("Admission", "4")
+  if each(true, false) {
+    for label in ["Start over", "Abandon it"] { page.click(label) }
+  } else {
+    save_elsewhere(page, Game { seed: 5, moves: [:show(8)] })
+  }
+
+  expect price_and_wagons(page) == ("8", "No wagons")
+}
+
+test "whatever is pressed, the wagons last until a day passes, and the price until she leaves" {
+  set_time_limit(120s)
+  var rng = random.new(each(0..4))
+  page = open_after(to_aix)
+  for _ in 0..20 {
+    before = saved_game(page).latest()
+    if rng.below(4) > 0 {
+      page.type("Admission", "{1 + rng.below(16)}")
+      _ = press_any(page, wagons_listed(page)[1..], edit rng)
+    }
+
+    var (sous, tile) = price_and_wagons(page)
+    step = Step.all[rng.below(Step.all.size)]
+    take_step(page, step, edit rng)
+    after = saved_game(page).latest()
+    place = after.town() else panic("her road is one stage long")
+    if step == :reload or place != before.town() { sous = "{place.top_price / 2}" }
+    if step == :reload or after.day != before.day { tile = "No wagons" }
+    expect (step, price_and_wagons(page)) == (step, (sous, tile))
+  }
 }

@@ -2,7 +2,7 @@ import json
 import test_tabs { BrowserTab, css, open_tab, role, wait }
 import ./rules/journey { Journey }
 import ./testing/helpers {
-  figures, hint, open_after, open_save, save_elsewhere, saved_game, spend_time,
+  figures, hint, open_after, open_gates, open_save, save_elsewhere, saved_game, spend_time,
 }
 
 with test_tabs
@@ -20,10 +20,10 @@ test "a tab that has missed another's showing can't charge the same people again
   tab = open_after([])
   save_elsewhere(tab, Game { seed: 1827, moves: [:show(8)] }, is_heard: false)
   expect tab.texts(css("#forecast dd"))[1] == "1,750"
-  tab.click("Open the gates for a day")
+  tab.click(open_gates)
   wait(4s)
   expect figures(tab)[..2] == ["21 May", "700 fr"] and tab.texts(css("#forecast dd"))[1] == "0"
-  tab.click("Open the gates for a day")
+  tab.click(open_gates)
   wait(4s)
   expect figures(tab)[..2] == ["22 May", "700 fr"]
 }
@@ -93,7 +93,7 @@ test "a game can be played and abandoned when its save is unreadable, or can't b
   tab.click("Start over")
   tab.click("Abandon it")
   for date in ["21 May", "22 May"] {
-    spend_time(tab, "Open the gates for a day")
+    spend_time(tab, open_gates)
     expect figures(tab)[..2] == [date, "700 fr"]
   }
 }
@@ -142,7 +142,7 @@ test "a save that can't be read is reported, and only playing on replaces it" {
   expect notices(tab) == [] and tab.stored(:local, "game") == "not a game"
   tab.reload()
   expect notices(tab) == [unreadable]
-  tab.click("Open the gates for a day")
+  tab.click(open_gates)
   expect notices(tab) == [] and saved_game(tab) == Game { seed: 1827, moves: [:show(8)] }
 }
 

@@ -3,7 +3,7 @@ import ../rules/box_office { Price }
 import ../rules/journey { Journey, Move }
 import ../rules/publicity { Commission, Medium }
 import ../rules/towns { Town }
-import ../testing/helpers { figures, hint, open_after, spend_time }
+import ../testing/helpers { figures, hint, open_after, open_gates, spend_time }
 import ../testing/journeys { moves_of, play_if_allowed, walk_to }
 
 with test_tabs
@@ -38,7 +38,7 @@ fn play_through(tab: BrowserTab, buys_rumors: Bool) {
   for town in [
     "Aix", "Avignon", "Valence", "Lyon", "Chalon", "Dijon", "Auxerre", "Fontainebleau", "Paris",
   ] {
-    hurry(tab, "Open the gates for a day")
+    hurry(tab, open_gates)
     if buys_rumors { send_word_to(tab, town) }
     travel_to(tab, town)
   }
@@ -82,7 +82,7 @@ test "a late journey ends, can be watched again, and can be left in the middle o
   tab.click("Land another giraffe")
   wait(2s)
   expect figures(tab) == ["20 May", "0 fr", "3 bales", "0", "100%"]
-  expect not tab.is_disabled("Open the gates for a day")
+  expect not tab.is_disabled(open_gates)
 }
 
 // A gazette from Lyon gets to Paris weeks ahead of her. She waits at Troyes so as to arrive on the

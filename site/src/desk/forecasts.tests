@@ -9,7 +9,8 @@ import ../rules/talk
 import ../rules/towns { Town }
 import ../rules/wagons
 import ../testing/helpers {
-  figures, hint, jump_to, late_warnings, open_after, paris_warnings, save_elsewhere, saved_game,
+  figures, hint, jump_to, late_warnings, open_after, open_gates, paris_warnings, save_elsewhere,
+  saved_game,
 }
 import ../testing/journeys { step_toward }
 import ../testing/model
@@ -46,7 +47,7 @@ test "a showing and each rest leave her as tired as their buttons say" {
     price = Price(town.top_price / 2)
     if journey.showing(town, price).crowd > 0 {
       bales_seen.add(journey.giraffe.hay)
-      (_, promised) = hint(tab, "Open the gates for a day").cut_text("Fatigue ")
+      (_, promised) = hint(tab, open_gates).cut_text("Fatigue ")
       expect promised == "+{fatigue_after(journey, :show(price)) - before}."
     }
 
@@ -107,7 +108,7 @@ fn expect_news_forecast(tab: BrowserTab, journey: Journey, move: Move) -> (List<
   loss = 100 - talk.astonishment(news, plain_arrival(shown, :paris) * 24)
   points = min(loss, journey.astonishment())
 
-  said = hint(tab, "Open the gates for a day")
+  said = hint(tab, open_gates)
   expect [3, 6, 10].filter(reach => said.contains(" {reach} stages"))
     == news.map(rumor => reach_of(rumor.courier))
   expect paris_warnings(tab)
@@ -140,8 +141,8 @@ fn expect_forecast_kept(
   move = Move.showing(price, to)
   (news, _) = expect_news_forecast(tab, before, move)
   forecast = tab.texts(css("#forecast dd"))[1..]
-  said = hint(tab, "Open the gates for a day")
-  tab.click("Open the gates for a day")
+  said = hint(tab, open_gates)
+  tab.click(open_gates)
   tab.click("Skip ahead")
   after = saved_game(tab).latest()
   locals = after.box_office.paid(town) - before.box_office.paid(town)

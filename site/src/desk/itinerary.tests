@@ -6,8 +6,8 @@ import ../rules/journey { Journey, Move }
 import ../rules/talk
 import ../rules/towns { Town }
 import ../testing/helpers {
-  add_stops, card_date, figures, jump_to, listed, listed_dates, open_after, open_save, progress,
-  rain_notes, save_elsewhere, spend_time, stops,
+  add_stops, card_date, figures, jump_to, listed, listed_dates, open_after, open_gates, open_save,
+  progress, rain_notes, save_elsewhere, spend_time, stops,
 }
 import ../testing/journeys { rested_in_fontainebleau }
 import ../testing/model
@@ -61,7 +61,7 @@ test "a stop's days are used up as she spends them, and she comes to the next to
   tab.click("Show her")
   for price in ["13", "6"] {
     tab.type("Admission", price)
-    spend_time(tab, "Open the gates for a day")
+    spend_time(tab, open_gates)
   }
 
   tab.click("Travel")

@@ -1,6 +1,6 @@
 import test_tabs { css }
 import ../rules/journey { Move }
-import ../testing/helpers { figures, open_after, spend_time }
+import ../testing/helpers { figures, open_after, open_gates, spend_time }
 import ../testing/journeys { lying_to_marseille }
 
 with test_tabs
@@ -48,7 +48,7 @@ test "she wears a coat in the rain, once she has one" {
 test "a crowd waits calmly at the gates, and riots as soon as they open" {
   tab = open_after(lying_to_marseille)
   expect tab.count(css(".onlooker")) == 1400 / 40 and tab.count(css(".furious")) == 0
-  tab.click("Open the gates for a day")
+  tab.click(open_gates)
   expect tab.count(css(".furious .onlooker")) == 1400 / 40 and tab.count(css(".pitchfork")) == 18
   expect tab.texts(css(".bubble + text")) == ["Swindlers!"]
 }

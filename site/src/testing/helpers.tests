@@ -3,7 +3,9 @@ import json
 import test_tabs { BrowserTab, css, open_blank_tab, wait }
 import ../rules/game { Game }
 import ../rules/journey { Journey, Move }
-import ./journeys { moves_of }
+import ./journeys { moves_of, to_aix }
+
+pub const open_gates = "Open the gates for a day"
 
 pub fn open_save(text: Str) -> BrowserTab {
   tab = open_blank_tab()
@@ -20,6 +22,14 @@ pub fn open_after(moves: [Move], seed: Int = 1827) -> BrowserTab {
   var game = Game { seed }
   for move in moves { game.play(move) }
   open_game(game)
+}
+
+// She's in Aix with 540 fr, and Toulon and 10 sous are chosen.
+pub fn open_with_wagons_chosen() -> BrowserTab {
+  tab = open_after(to_aix)
+  tab.click("Toulon")
+  tab.type("Admission", "10")
+  tab
 }
 
 pub fn saved_game(tab: BrowserTab) -> Game {
@@ -50,6 +60,14 @@ pub fn figures(tab: BrowserTab) -> List<Text> {
 pub fn hint(tab: BrowserTab, label: Str) -> Text {
   tab.texts(css("[aria-label='{label}'] small")).join("")
 }
+
+// Sets the price, and reads the rest of the forecast.
+pub fn forecast_at(tab: BrowserTab, price: Int) -> List<Text> {
+  tab.type("Admission", "{price}")
+  tab.texts(css("#forecast dd"))[1..]
+}
+
+pub fn wagons_listed(tab: BrowserTab) -> List<Text> { tab.texts(css("#wagons b")) }
 
 pub fn paris_warnings(tab: BrowserTab) -> List<Text> {
   tab.texts(css(".panel strong")).filter(text => text.contains("Paris"))
