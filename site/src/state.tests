@@ -210,14 +210,14 @@ test "a save with any moves is restored whole or reported, and is left as it was
   expect_told_of(open_tab("/"), json.encode(Game { seed: 1827, moves: [Move.show(8)] + moves }))
 }
 
-test "so is a save that has lost any one character" {
+test "a save that has lost any one character is restored whole or reported, and is left as it was" {
   set_time_limit(480s)
   tab = open_tab("/")
   sound = json.encode(Game { seed: 15, moves: [:show(12), :buy_hay(2), :walk(:aix), :buy_coat] })
   for i in 0..sound.size { expect_told_of(tab, "{sound[..i]}{sound[i + 1..]}") }
 }
 
-test "a save that goes wrong while the page is open is reported too" {
+test "a save that goes wrong while the page is open is reported" {
   tab = open_after([])
   for text in [coat_on_credit, "not a game", json.encode(Game { seed: 5 }), "not a game"] {
     tab.store(:local, "game", text)

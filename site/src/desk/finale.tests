@@ -119,7 +119,7 @@ test "a rich journey that Paris has tired of falls short only in astonishment" {
   expect tab.texts(css("#date > *")) == ["Date", "16 July"]
 }
 
-test "a poor one falls short in both" {
+test "a poor journey that Paris has tired of falls short in both money and astonishment" {
   tab = open_after(stale_journey(false))
   expect tab.texts(css("article h2")) == ["Tall Animal Delivered"]
   expect tab.texts(css(".short dt")) == ["Purse", "× Astonishment"]

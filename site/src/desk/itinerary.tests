@@ -104,7 +104,7 @@ test "dates after 15 July are marked late, and neither Paris nor a stop is on of
   expect progress(tab).ends_with("she’ll be 3 days late!")
 }
 
-test "15 July itself isn't late" {
+test "the list marks 16 July as late, and not 15 July" {
   (days, line) = each((4, "Paris 15 July"), (5, "Paris 16 July, late"))
   dawdling = [Move.show(8)] + List.filled(16, Move.rest(:field)) + [Move.buy_hay(10), :buy_coat]
   tab = open_after(dawdling + List.filled(days, Move.rest(:field)))

@@ -15,7 +15,7 @@ test "the picture has a figure for each forty people, and each bale of hay" {
   expect tab.count(css(".cheering .onlooker")) == 22 and tab.count(css(".bale")) == 2
 }
 
-test "she lies down when she's tired" {
+test "she lies down in the picture when she's tired" {
   tab = open_after([:walk(:aix)])
   expect tab.texts(caption) == ["She has reached Aix."] and tab.count(css("figure .lying")) == 0
   tab.click("Travel")

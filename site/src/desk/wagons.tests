@@ -117,7 +117,7 @@ test "her last 60 fr send wagons whose passengers make the crowd large enough fo
   expect figures(tab)[1] == "390 fr" and latest_rumor(tab) == (Courier.admirers, Town.arles)
 }
 
-test "the rain keeps passengers at home too" {
+test "the rain keeps some of the wagons' passengers at home" {
   tab = open_after(to_aix + [Move.walk(:avignon)] + List.filled(8, Move.rest(:field)))
   expect figures(tab)[0] == "1 June" and tab.has_text(css("#audience"), "The rain")
   tab.click("Nîmes")

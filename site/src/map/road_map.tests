@@ -76,7 +76,7 @@ test "the map marks the cities, the steep roads, each day's walk and the town th
   expect tab.texts(css(".town[aria-pressed=true]")) == ["Avignon"]
 }
 
-test "she lies down on the map too when she's tired" {
+test "she lies down on the map when she's tired" {
   tab = open_after([:walk(:aix), :walk(:gap)])
   expect tab.count(css(".procession .lying")) == 1
   spend_time(tab, "Open field")

@@ -113,7 +113,7 @@ fn expect_plain_dates(seed: Int) {
 
 test "her date for every town agrees with a plain estimate" (seed: Int) { expect_plain_dates(seed) }
 
-test "her dates are as good on the wettest journeys" {
+test "on the wettest journeys, her dates agree with a plain estimate, and she keeps the next one" {
   set_time_limit(120s)
   for seed in wettest_seeds {
     expect_next_dates_kept(seed)
@@ -183,7 +183,7 @@ test "with stops, her dates agree with a plain estimate, and she keeps the next 
   expect_planned_dates(seed)
 }
 
-test "that holds on the wettest journeys too" {
+test "on the wettest journeys with stops, her dates agree with a plain estimate, and she keeps the next one" {
   set_time_limit(120s)
   for seed in wettest_seeds { expect_planned_dates(seed) }
 }

@@ -427,9 +427,11 @@ fn play_out(
 
 test "any journey agrees with the plain model" (seed: Int) { _ = play_both(seed) }
 
-test "so does one with stops" (seed: Int) { _ = planned_moments(seed) }
+test "any journey with stops agrees with the plain model" (seed: Int) { _ = planned_moments(seed) }
 
-test "so does one with wagons" (seed: Int) { _ = play_with_wagons(seed) }
+test "any journey with wagons agrees with the plain model" (seed: Int) {
+  _ = play_with_wagons(seed)
+}
 
 test "the wagons that are compared come back full, part full and empty, to crowds of every mood" {
   journal = List.filled_by(100, seed => play_with_wagons(seed)).flat_map(journey => journey.journal)
