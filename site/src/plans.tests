@@ -1,12 +1,12 @@
 // How long each of the player's choices lasts.
 import random
-import test_tabs { BrowserTab, css }
+import test_tabs { BrowserTab, css, wait }
 import ./rules/game { Game }
 import ./rules/journey { Move }
 import ./rules/publicity { Commission }
 import ./testing/helpers {
-  figures, hint, open_after, open_gates, open_with_wagons_chosen, save_elsewhere, saved_game,
-  spend_time, wagons_listed,
+  add_stops, figures, hint, open_after, open_gates, open_with_wagons_chosen, save_elsewhere,
+  saved_game, spend_time, wagons_listed,
 }
 import ./testing/journeys { to_aix }
 
@@ -14,6 +14,10 @@ with test_tabs
 
 fn price_and_wagons(page: BrowserTab) -> (Text, Text) {
   (page.value("Admission"), page.texts(css("#wagons label:has(:checked) b")).join(""))
+}
+
+fn open_tab_of(page: BrowserTab) -> Text {
+  page.texts(css("[role=tab][aria-selected=true]")).join("")
 }
 
 type Step = look_away | buy | take_back | show | rest | walk | reload
@@ -51,6 +55,54 @@ test "the card moves on to the next city once she reaches the town that it showe
   page.click("Travel")
   spend_time(page, "To Aix")
   expect page.texts(css("#prospects h2")) == ["Avignon"]
+}
+
+test "the card keeps a town that's picked while she's in it, until she comes there again" {
+  page = open_after([])
+  page.press_in("Look at Marseille", "enter")
+  for (label, card) in [
+    ("Open field", "Marseille"), ("To Aix", "Marseille"), ("To Marseille", "Avignon"),
+  ] {
+    page.click("Travel")
+    spend_time(page, label)
+    expect page.texts(css("#prospects h2")) == [card]
+  }
+}
+
+test "the desk keeps its tab through a rest, and not when she comes back to the same town" {
+  page = open_after([])
+  page.click("Travel")
+  spend_time(page, "Open field")
+  expect open_tab_of(page) == "Travel"
+  var game = saved_game(page)
+  for to in [Town.aix, :marseille] {
+    game.play(:walk(to))
+    save_elsewhere(page, game)
+    expect open_tab_of(page) == "Show her"
+  }
+}
+
+test "the desk keeps its tab while a finished journey is watched again" {
+  page = open_after([Move.walk(:aix)] + List.filled(55, Move.rest(:field)))
+  for label in ["Watch the journey again", "Accounts"] { page.click(label) }
+  expect figures(page)[0] == "20 May"
+  wait(1s)
+  expect figures(page)[0] == "22 May" and open_tab_of(page) == "Accounts"
+}
+
+test "the rumor that's being composed is kept from one town to the next" {
+  page = open_after([])
+  for label in [
+    "Spread the word", "Look at Nîmes", "Along her route", "A tall tale", "Gazette", "Travel",
+  ] {
+    page.click(label)
+  }
+
+  spend_time(page, "To Arles")
+  page.click("Spread the word")
+  expect page.is_checked("A tall tale") and page.is_checked("Gazette")
+  page.click("Peddler")
+  expect page.is_checked("Along her route")
 }
 
 test "a new journey forgets the rumor that was being composed" {
@@ -105,6 +157,20 @@ test "a day spent on Travel drops the wagons, and only leaving the town drops th
 
   page.click("Show her")
   expect page.is_checked("No wagons") and page.value("Admission") == sous
+}
+
+test "the wagons outlast a change of stops, and stay chosen until a day has been watched" {
+  page = open_with_wagons_chosen()
+  add_stops(page, ["Lyon"])
+  for label in ["Clear the stops", "Show her"] { page.click(label) }
+  expect price_and_wagons(page) == ("10", "Toulon")
+  expect page.texts(css("#forecast dd")).last() == "668 fr"
+  for label in ["Travel", "Open field", "Show her"] { page.click(label) }
+  expect price_and_wagons(page) == ("10", "Toulon")
+  expect page.texts(css("#forecast dd")).last() == "668 fr"
+  page.click("Skip ahead")
+  expect price_and_wagons(page) == ("10", "No wagons")
+  expect page.texts(css("#forecast dd")) == ["10 sous", "969", "Delighted", "484 fr"]
 }
 
 test "chosen wagons give way to another tab's spending, its day and its walk" {

@@ -4,7 +4,7 @@ import ../rules/journey { Journey, Move }
 import ../rules/publicity { Commission, Medium }
 import ../rules/towns { Town }
 import ../testing/helpers { figures, hint, open_after, open_gates, spend_time }
-import ../testing/journeys { moves_of, play_if_allowed, walk_to }
+import ../testing/journeys { in_fontainebleau_on, moves_of, play_if_allowed, walk_to }
 
 with test_tabs
 
@@ -67,6 +67,15 @@ test "without rumors she arrives poor, and a better score is kept" {
   tab.store(:local, "best score", "5000")
   play_through(tab, false)
   expect tab.is_visible("A Marvel, and a Pauper") and tab.is_visible("Your best: 5,000")
+}
+
+test "a debut to which nobody comes still ends the journey" {
+  tab = open_after(in_fontainebleau_on(13) + [Move.walk(:paris)])
+  tab.type("Admission", "30")
+  expect hint(tab, "Present her to Paris") == "Nobody new would come at this price."
+  hurry(tab, "Present her to Paris")
+  expect tab.texts(css("article h2")) == ["A Marvel, and a Pauper"]
+  expect tab.texts(css("#reckoning dt + dd")) == ["95 fr", "100%", "95"]
 }
 
 test "a late journey ends, can be watched again, and can be left in the middle of that" {

@@ -2,7 +2,7 @@
 import test_tabs { BrowserTab, becomes_true, css, wait }
 import ../rules/game { Game }
 import ../rules/journey { Move }
-import ../testing/helpers { figures, open_after, open_game, save_elsewhere }
+import ../testing/helpers { figures, open_after, open_game, open_gates, save_elsewhere }
 
 with test_tabs
 
@@ -96,4 +96,11 @@ test "the page doesn't jump back to the desk for a player who has scrolled up af
   page.scroll_by(css(".weather"), 0.0, -2000.0)
   wait(3s)
   expect is_on_open_tab(page) and page.bounding_box(css("h1")).y >= 0.0
+}
+
+test "a control of Show her doesn't keep the focus once it would be for another town or journey" {
+  page = open_after([])
+  page.focus(each("Admission", open_gates))
+  save_elsewhere(page, each(Game { seed: 1827, moves: [:walk(:aix)] }, Game { seed: 5 }))
+  expect page.is_visible(open_gates) and page.is_focused(css("[role=tabpanel]"))
 }

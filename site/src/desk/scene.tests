@@ -1,6 +1,6 @@
 import test_tabs { css }
 import ../rules/journey { Move }
-import ../testing/helpers { figures, open_after, open_gates, spend_time }
+import ../testing/helpers { figures, forecast_at, open_after, open_gates, spend_time }
 import ../testing/journeys { lying_to_marseille }
 
 with test_tabs
@@ -13,6 +13,13 @@ test "the picture has a figure for each forty people, and each bale of hay" {
     "875 paid 12 sous in Marseille, and were delighted. Now spread the word to the towns ahead, and buy hay before you travel.",
   ]
   expect tab.count(css(".cheering .onlooker")) == 22 and tab.count(css(".bale")) == 2
+}
+
+test "the crowd that waits at the gates doesn't follow the price that's chosen" {
+  tab = open_after([])
+  expect tab.count(css(".onlooker")) == 44
+  expect forecast_at(tab, 15) == ["218", "Delighted", "163 fr"]
+  expect tab.count(css(".onlooker")) == 44
 }
 
 test "she lies down in the picture when she's tired" {

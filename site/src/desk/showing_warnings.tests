@@ -68,6 +68,15 @@ test "the warning of being late counts the stop's showings that would be left" {
   expect late_warnings(tab) == ["After this showing she’d be about 1 day late."]
 }
 
+test "a showing on 14 July ends the journey, so its warning of being late counts no stops" {
+  (july, in_travel, after_showing) = each((13, 5, 7), (14, 6, 2))
+  tab = open_after(in_fontainebleau_on(july))
+  add_stops(tab, ["Orléans"])
+  expect progress(tab).ends_with("she’ll be {in_travel} days late!")
+  tab.click("Show her")
+  expect late_warnings(tab) == ["After this showing she’d be about {after_showing} days late."]
+}
+
 test "her debut on 15 July has no warning of being late" {
   tab = open_after(in_fontainebleau_on(13) + [Move.walk(:paris)])
   expect figures(tab)[0] == "15 July" and tab.is_enabled("Present her to Paris")

@@ -6,7 +6,8 @@ import ../rules/journey { Move }
 import ../rules/publicity { Commission }
 import ../rules/towns { Town }
 import ../testing/helpers {
-  add_stops, card_date, figures, hint, listed, open_after, open_game, saved_game, stops,
+  add_stops, card_date, figures, hint, listed, open_after, open_game, paris_warnings, saved_game,
+  stops,
 }
 import ../testing/journeys { planned, to_aix }
 
@@ -93,6 +94,17 @@ test "Paris isn't said to lose more astonishment than it has left" {
   tab = open_after(moves)
   for choice in ["Spread the word", "Gazette", "A monstrous lie"] { tab.click(choice) }
   expect tab.texts(css("#effect strong")) == ["Paris will lose about 78 points of astonishment."]
+}
+
+test "a warning about Paris can be for more than will be left to lose" {
+  gazette = Move.hire(Commission { medium: :gazette, tale: :plain })
+  tab = open_after([:show(8), gazette, :walk(:aix), :show(13)])
+  expect listed(tab).last() == ("Paris 30 June", "0% excited, 24% astonished")
+  tab.click("Spread the word")
+  tab.type("Town", "Paris")
+  expect paris_warnings(tab) == ["Paris will lose about 60 points of astonishment."]
+  tab.click("Send the peddler")
+  expect listed(tab).last() == ("Paris 30 June", "0% excited, 0% astonished")
 }
 
 test "a rumor's forecast is for the morning when her waiting is over, as the list's is" {

@@ -1,8 +1,8 @@
 import test_tabs { css, wait }
 import ../rules/journey { Move }
 import ../testing/helpers {
-  add_stops, figures, hint, late_warnings, listed_dates, open_after, progress, rain_notes,
-  spend_time,
+  add_stops, card_date, figures, hint, late_warnings, listed_dates, open_after, progress,
+  rain_notes, spend_time,
 }
 import ../testing/journeys { in_fontainebleau_on }
 
@@ -33,6 +33,15 @@ test "she stops where the page said that she would, and goes on after a rest" {
   spend_time(tab, "Open field")
   expect figures(tab) == ["24 May", "0 fr", "0 bales", "6", "100%"]
   expect hint(tab, "To Gap") == "1 day, steep. Not enough hay!"
+}
+
+test "partway along a road, the stages left and her dates count from where she is" {
+  tab = open_after([:walk(:aix), :walk(:gap)])
+  expect figures(tab)[0] == "23 May"
+  expect progress(tab) == "Paris is 17 stages away. At her usual pace she’d be there about 29 June."
+  expect rain_notes(tab)[0] == "Rain after 29 May isn’t counted, and may delay her."
+  expect listed_dates(tab)[..2] == ["Gap 25 May", "Grenoble 30 May"]
+  expect card_date(tab, "Aix") == "She’d come about 1 June"
 }
 
 test "the warning about hay counts the rest that she'll need on the way" {

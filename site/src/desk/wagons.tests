@@ -1,13 +1,13 @@
 // Sending wagons from "Show her".
 import random
-import test_tabs { BrowserTab, css }
+import test_tabs { BrowserTab, css, role }
 import ../rules/game
 import ../rules/journey { Move }
 import ../rules/publicity { Commission }
 import ../rules/rumor { Courier }
 import ../rules/towns { Town }
 import ../testing/helpers {
-  add_stops, figures, forecast_at, hint, open_after, open_gates, open_with_wagons_chosen,
+  add_stops, figures, forecast_at, hint, open_after, open_gates, open_save, open_with_wagons_chosen,
   saved_game, spend_time, wagons_listed,
 }
 import ../testing/journeys { moves_of, quietly_to, to_aix }
@@ -54,6 +54,20 @@ test "a showing with wagons earns what was forecast, counts once for the stop, a
   tab.reload()
   tab.click("Accounts")
   expect figures(tab)[1] == "1,208 fr" and tab.texts(css("td span"))[0] == told
+}
+
+test "a save with both kinds of showing opens, and is written back in the same form" {
+  moves = `{"show":8},{"buy_hay":8},{"walk":"aix"},{"show_with_wagons":[10,"toulon"]},`
+    + `{"walk":"toulon"},{"walk":"toulon"}`
+  tab = open_save(`{"seed":1827,"moves":[` + moves + `]}`)
+  expect figures(tab)[..2] == ["25 May", "1,208 fr"] and tab.count(role(:alert)) == 0
+  expect tab.has_text(css("#audience"), "Toulon is")
+  expect tab.has_text(css("#audience"), " 500 have paid already")
+  expect forecast_at(tab, 10)[0] == "220"
+  spend_time(tab, open_gates)
+  expect figures(tab)[1] == "1,318 fr"
+  expect tab.stored(:local, "game")
+    == `{"seed":1827,"moves":[` + moves + `,{"show":10}],"itinerary":{"stops":[]}}`
 }
 
 test "the wagons are paid for even if they come back empty, and that can be a loss" {
@@ -122,6 +136,14 @@ test "the rain keeps some of the wagons' passengers at home" {
   expect figures(tab)[0] == "1 June" and tab.has_text(css("#audience"), "The rain")
   tab.click("Nîmes")
   expect forecast_at(tab, 10) == ["250", "130", "Delighted", "65 fr"]
+}
+
+test "the price stops at her own town's top price, even though passengers would pay more" {
+  tab = open_after([:show(8), :rest(:field)])
+  tab.click("Aix")
+  expect tab.attribute("Admission", "max") == "16"
+  expect forecast_at(tab, 16) == ["500", "500", "Delighted", "340 fr"]
+  expect hint(tab, open_gates).starts_with("Their praise will go 3 stages")
 }
 
 test "wagons only take short roads, and Paris has no part in them" {
