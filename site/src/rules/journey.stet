@@ -13,7 +13,8 @@ import ./wagons
 
 pub const coat_price = 140
 
-// Showing, walking and resting each take a day, and the other moves take no time.
+// Saves have one case for a showing without wagons, and another for one with them. To treat the two
+// alike, make them with `Move.showing`, and read them with `booking`.
 pub type Move =
   | show(Price)
   | show_with_wagons(price: Price, to: Town)
@@ -29,9 +30,28 @@ pub fn Move.showing(price: Price, wagons_to: Town?) -> Move {
   if wagons_to is some(to) { :show_with_wagons(price, to) } else { :show(price) }
 }
 
-fn Move.wagons_to(self) -> Town? {
-  if self is :show_with_wagons(_, to) { to } else { none }
+// What the player chooses for a showing.
+data Booking { price: Price, wagons_to: Town? }
+
+// This is none unless the move is a showing.
+fn Move.booking(self) -> Booking? {
+  claim every price: Price {
+    (result == Booking { price, wagons_to: none }) == (self == :show(price)) and every to: Town {
+      (result == Booking { price, wagons_to: to }) == (self == :show_with_wagons(price, to))
+    }
+  }
+
+  match self {
+    :show(price) => Booking { price, wagons_to: none }
+    :show_with_wagons(price, to) => Booking { price, wagons_to: to }
+    else => none
+  }
 }
+
+fn Move.wagons_to(self) -> Town? { @booking()?.wagons_to }
+
+// Showing, walking and resting each take a day, and the other moves take no time.
+pub fn Move.takes_a_day(self) -> Bool { @booking() is not none or self is :walk(_) | :rest(_) }
 
 pub table Refusal | reason: Str {
   ended           | "The journey is over."
@@ -194,6 +214,11 @@ spec fn Journey.audience_this_morning(self, town: Town) -> Audience {
   }
 }
 
+// How many of a town's own people would pay if she were shown there today.
+spec fn Journey.crowd_this_morning(self, town: Town, price: Price) -> Int {
+  @audience_this_morning(town).showing(@box_office, price).crowd
+}
+
 pub fn Journey.astonishment(self) -> Percent {
   claim if @ending is some(:presented(at_debut)) {
     result == at_debut
@@ -274,48 +299,51 @@ pub fn Journey.refusal(self, move: Move) -> Refusal? {
     if @rumors.has(commission.rumor(town, @hour())) { return :already_sent }
   }
 
-  if move is :show_with_wagons(_, to) and wagons.cost(town, to) is none { return :no_wagons }
+  if move.wagons_to() is some(to) and wagons.cost(town, to) is none { return :no_wagons }
   if move == :rest(:orangery) and not town.is_city { return :no_orangery }
   if move is :buy_hay(bales) and @giraffe.hay + bales > cart_bales { return :cart_full }
   if move == :buy_coat and @giraffe.coat == coat_days { return :coat_is_new }
-  if move is :show_with_wagons(_, _) and @cost(move) > @purse { return :dear_wagons }
+  if move.wagons_to() is not none and @cost(move) > @purse { return :dear_wagons }
   if @cost(move) > @purse { :too_poor } else { none }
 }
 
 pub fn Journey.allows(self, move: Move) -> Bool { @refusal(move) is none }
 
+// Its claims are in six groups: which moves can be made, and then the date, the giraffe, the
+// tickets, the money and the stops.
 pub fn Journey.play(edit self, move: Move) {
+  spec is_showing = move.booking() is not none
+
+  // WHICH MOVES CAN BE MADE. A refused one changes nothing, and they're all refused after the end.
   claim if fails { identical(self, old self) }
-
-  // Showing, walking and resting take one day each. A showing in Paris ends the journey, and
-  // nothing can be done after it has ended.
-  spec is_showing = move is :show(_) | :show_with_wagons(_, _)
-  claim if succeeds {
-    @day == old @day + (if is_showing or move is :walk(_) | :rest(_) { 1 } else { 0 })
-  }
-
-  claim if succeeds { (@ending is some(:presented(_))) == (old @town() == :paris) }
-  claim if move is :show(_) {
-    succeeds == (old @ending is none and old @town() is not none)
-  }
-
-  // Wagons need a town that they go to, and their whole cost before the gates open.
-  claim if move is :show_with_wagons(_, to) {
-    succeeds
-      == (old @ending is none
-        and old @town() is some(town)
-        and wagons.cost(town, to) is some(cost)
-        and cost <= old @purse)
-  }
-
   claim if old @ending is not none { fails }
 
-  // A rested giraffe never refuses a road.
+  // She can be shown in any town. Wagons need a town that they go to, and their whole cost first.
+  claim if is_showing and old @ending is none {
+    succeeds
+      == (old @town() is some(town)
+        and (move.wagons_to() is not some(to)
+          or (wagons.cost(town, to) is some(cost) and cost <= old @purse)))
+  }
+
+  // Until Paris, she can always rest in a field, and takes any road unless she's tired.
+  claim if move == :rest(:field) and old @ending is none { succeeds == (old @town() != :paris) }
   claim if move is :walk(to) and old @ending is none and old @town() != :paris {
     succeeds == (old @giraffe.fatigue < 8 and old @giraffe.road_to(to) is not none)
   }
 
-  // Only a walk moves her, by one stage, and it always tires her. Only a rest relieves her.
+  // THE DATE. Showing, walking and resting take one day each.
+  claim if succeeds {
+    @day == old @day + (if is_showing or move is :walk(_) | :rest(_) { 1 } else { 0 })
+  }
+
+  // A showing in Paris ends the journey, which is judged by that morning's astonishment.
+  claim if succeeds { (@ending is some(:presented(_))) == (old @town() == :paris) }
+  claim if succeeds and @ending is some(:presented(at_debut)) {
+    at_debut == (old self).astonishment_this_morning()
+  }
+
+  // THE GIRAFFE. Only a walk moves her, by one stage, and it always tires her.
   claim if succeeds and move is :walk(to) {
     giraffe.is_one_stage_on(old @giraffe.place, to, @giraffe.place)
       and @giraffe.fatigue >= old @giraffe.fatigue + 2
@@ -323,6 +351,7 @@ pub fn Journey.play(edit self, move: Move) {
     @giraffe.place == old @giraffe.place
   }
 
+  // Only a rest relieves her.
   claim if succeeds and move is :rest(_) {
     least_relief = if old @is_raining() { 0 } else { 1 }
     @giraffe.fatigue <= max(0, old @giraffe.fatigue - least_relief)
@@ -330,64 +359,45 @@ pub fn Journey.play(edit self, move: Move) {
     @giraffe.fatigue >= old @giraffe.fatigue
   }
 
-  claim if move == :rest(:field) { succeeds == (old @ending is none and old @town() != :paris) }
+  // THE TICKETS. The crowd is the one drawn by the news that has arrived by that morning. Wagons
+  // add up to 500 of those who'd pay in their own town, who then count as having paid there.
+  claim if succeeds and move.booking() is some(booking) and old @town() is some(town) {
+    on_foot = (old self).crowd_this_morning(town, booking.price)
+    willing = if booking.wagons_to is some(to) {
+      (old self).crowd_this_morning(to, booking.price)
+    } else {
+      0
+    }
 
-  // The crowd that pays is the one drawn by the news that has arrived by that morning, and so is
-  // the astonishment by which the journey is judged.
-  claim if succeeds and move is :show(price) and old @town() is some(town) {
-    drawn = (old self).audience_this_morning(town).showing(old @box_office, price)
-    @box_office.paid(town) == old @box_office.paid(town) + drawn.crowd
-      and @purse == old @purse + drawn.takings - drawn.refunds
-      and @journal.last()?.showing == drawn
+    @journal.last()?.showing?.crowd == on_foot + min(willing, 500)
+      and @box_office.paid(town) == old @box_office.paid(town) + on_foot
+      and if booking.wagons_to is some(to) {
+        @box_office.paid(to) == old @box_office.paid(to) + min(willing, 500)
+      }
   }
 
-  // With wagons or without, the showing that's held is the one that was forecast.
-  claim if succeeds
-      and move is :show(price) | :show_with_wagons(price, _)
-      and old @town() is some(town) {
-    forecast = (old self).showing(town, price, wagons_to: move.wagons_to())
-    @journal.last()?.showing == forecast and @purse == old @purse + forecast.profit()
-  }
-
-  // Wagons bring up to 500 of those who'd pay in their own town, who then count as having paid
-  // there. They take nobody from the crowd on foot, and never lose more than they cost.
-  claim if succeeds and move is :show_with_wagons(price, to) and old @town() is some(town) {
-    on_foot = (old self).audience_this_morning(town).showing(old @box_office, price).crowd
-    willing = (old self).audience_this_morning(to).showing(old @box_office, price).crowd
-    @box_office.paid(town) == old @box_office.paid(town) + on_foot
-      and @box_office.paid(to) == old @box_office.paid(to) + min(willing, 500)
-      and @journal.last()?.showing?.crowd == on_foot + min(willing, 500)
-      and @purse >= old @purse - (old self).cost(move)
-  }
-
-  // Nobody in Paris pays before her debut.
-  claim old @town() == :paris or @box_office.paid(:paris) == old @box_office.paid(:paris)
-
-  claim if succeeds and @ending is some(:presented(at_debut)) {
-    at_debut == (old self).astonishment_this_morning()
-  }
-
-  // Tickets are only sold at a showing, to the town that she's in and the one that wagons go to.
+  // No other tickets are sold, and nobody in Paris pays before her debut.
   claim every town: Town {
     (is_showing and old @town() == town)
-      or (move is :show_with_wagons(_, to) and to == town)
+      or move.wagons_to() == town
       or @box_office.paid(town) == old @box_office.paid(town)
   }
 
-  // Money only comes from residents who are paying for their first sight.
-  claim if move is :show(price) and old @town() is some(town) {
-    (@purse - old @purse) * 20 <= (@box_office.paid(town) - old @box_office.paid(town)) * price
+  claim old @town() == :paris or @box_office.paid(:paris) == old @box_office.paid(:paris)
+
+  // THE MONEY. A showing is the one that was forecast. The purse gains no more than its crowd paid,
+  // and loses no more than any wagons cost. No other move earns anything.
+  claim if succeeds and move.booking() is some(booking) and old @town() is some(town) {
+    forecast = (old self).showing(town, booking.price, wagons_to: booking.wagons_to)
+    @journal.last()?.showing == forecast
+      and @purse == old @purse + forecast.profit()
+      and (@purse - old @purse) * 20 <= forecast.crowd * booking.price
+      and @purse >= old @purse - (old self).cost(move)
+  } else {
+    @purse <= old @purse
   }
 
-  claim if move is :show_with_wagons(price, to) and old @town() is some(town) {
-    sold = @box_office.paid(town) + @box_office.paid(to)
-    (@purse - old @purse) * 20
-      <= (sold - old @box_office.paid(town) - old @box_office.paid(to)) * price
-  }
-
-  claim (is_showing and old @town() is not none) or @purse <= old @purse
-
-  // A move only touches the stop that she's in, until they're all dropped.
+  // THE STOPS. A move only touches the one that she's in, until they're all dropped.
   spec stops = old @itinerary.stops
   claim if succeeds and @can_plan() {
     if stops.first() is some(first) and old @town() == first.town {
@@ -431,10 +441,6 @@ pub fn Journey.play(edit self, move: Move) {
   @purse += entry.francs
   @journal.push(entry)
   if move.takes_a_day() { @end_day() }
-}
-
-pub fn Move.takes_a_day(self) -> Bool {
-  self is :show(_) | :show_with_wagons(_, _) | :walk(_) | :rest(_)
 }
 
 fn Journey.here(self) -> Town { @town() else panic("that move is refused on the road") }
