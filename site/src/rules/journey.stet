@@ -194,8 +194,7 @@ pub fn Journey.foreseen(self) -> Journey {
 // wagons which can't be afforded yet are forecast like any others.
 pub fn Journey.foreseen_after_showing(self, price: Price, wagons_to: Town?) -> Journey? {
   var shown = @foreseen()
-  refusal = shown.refusal(Move.showing(price, wagons_to))
-  if refusal is not none and refusal != :dear_wagons { return none }
+  if shown.obstacle(Move.showing(price, wagons_to)) is not none { return none }
   shown.hold(shown.showing(shown.here(), price, wagons_to: wagons_to))
   shown.end_day()
   shown
@@ -285,6 +284,13 @@ pub fn Journey.cost(self, move: Move) -> Int {
 
 // Why a move can't be made, or none if it can.
 pub fn Journey.refusal(self, move: Move) -> Refusal? {
+  if @obstacle(move) is some(obstacle) { return obstacle }
+  if @cost(move) <= @purse { return none }
+  if move.wagons_to() is none { :too_poor } else { :dear_wagons }
+}
+
+// Why a move couldn't be made however full the purse was.
+fn Journey.obstacle(self, move: Move) -> Refusal? {
   if @ending is not none { return :ended }
   if @town() == :paris and move is not :show(_) { return :in_paris }
   if move is :walk(to) {
@@ -303,8 +309,7 @@ pub fn Journey.refusal(self, move: Move) -> Refusal? {
   if move == :rest(:orangery) and not town.is_city { return :no_orangery }
   if move is :buy_hay(bales) and @giraffe.hay + bales > cart_bales { return :cart_full }
   if move == :buy_coat and @giraffe.coat == coat_days { return :coat_is_new }
-  if move.wagons_to() is not none and @cost(move) > @purse { return :dear_wagons }
-  if @cost(move) > @purse { :too_poor } else { none }
+  none
 }
 
 pub fn Journey.allows(self, move: Move) -> Bool { @refusal(move) is none }
