@@ -3,7 +3,7 @@ import ./rules/almanac
 import ./rules/game { Game }
 import ./rules/itinerary { Stop }
 import ./rules/journey { Journey }
-import ./rules/outlook
+import ./rules/outlook/distances
 import ./rules/talk
 import ./rules/towns { Town }
 import ./testing/helpers {
@@ -138,7 +138,7 @@ fn expect_roads_of(tab: BrowserTab, journey: Journey) {
   tab.click("Travel")
   open_roads = Town.all.filter(town => journey.allows(:walk(town))).map(town => "To {town.label}")
   expect tab.texts(css("[aria-label^='To ']:not([disabled]) b")).sorted() == open_roads.sorted()
-  expect tab.has_text(css(".progress"), "Paris is {outlook.stages_to(journey, :paris)} stage")
+  expect tab.has_text(css(".progress"), "Paris is {distances.stages_to(journey, :paris)} stage")
 }
 
 test "all through a random journey, the figures, the map and the roads on offer follow the rules" {

@@ -1,7 +1,9 @@
 // What the player is looking at and thinking of doing. None of this is saved.
 import ./rules/box_office { Price }
-import ./rules/outlook
+import ./rules/journey { Journey }
+import ./rules/outlook/distances
 import ./rules/publicity { Commission, Medium }
+import ./rules/roads
 import ./rules/rumor { Courier, Rumor, Tale }
 import ./rules/towns { Town }
 import ./state
@@ -9,9 +11,22 @@ import ./state
 var chosen_town: Town? = none
 
 // The town whose prospects are shown, and to which a peddler would be sent.
-pub live town = @chosen_town else outlook.next_city(state.journey)
+pub live town = @chosen_town else next_city(state.journey)
 
 pub fn look_at(other: Town) { @chosen_town = other }
+
+// The nearest city to the north that news still has time to get to before she does.
+fn next_city(journey: Journey) -> Town {
+  last_town = match journey.giraffe.place {
+    :in_town(from) | :on_road(from, _, _) => from
+  }
+
+  ahead = Town.all.filter(city => {
+    city.is_city and city.y < last_town.y and roads.distance(last_town, city) > 1
+  })
+
+  ahead.min_by(city => (distances.stages_to(journey, city), city.y)) else :paris
+}
 
 live here = state.journey.town()
 

@@ -48,6 +48,13 @@ fn take_step(page: BrowserTab, step: Step, edit rng: random.Rng) {
   page.click("Show her")
 }
 
+test "the card shows the next city that news has time to reach, until a town is picked" {
+  expect next_city(Journey(1)) == :avignon
+
+  // Nîmes and Avignon are only a day from Arles, which is too soon for a rumor to work.
+  expect next_city(Game { seed: 1, moves: [:walk(:arles), :walk(:arles)] }.latest()) == :grenoble
+}
+
 test "the card moves on to the next city once she reaches the town that it showed" {
   page = open_after([])
   page.click("Look at Aix")

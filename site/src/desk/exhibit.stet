@@ -3,7 +3,7 @@ import ../plans
 import ../rules/box_office { Price }
 import ../rules/crowd { Mood, Showing }
 import ../rules/journey { Move }
-import ../rules/outlook
+import ../rules/outlook/warnings
 import ../rules/publicity { newsworthy_crowd, witnesses }
 import ../rules/talk
 import ../rules/towns { Town }
@@ -48,10 +48,10 @@ pub view Exhibit(town: Town) {
       <dd class.loss={@showing.profit() < 0}>{words.francs(@showing.profit())}</dd>
     </dl>
   </div>
-  if outlook.loss_to_showing(state.journey, @price, wagons_to: @wagons_to) is some(points) {
+  if warnings.loss_to_showing(state.journey, @price, wagons_to: @wagons_to) is some(points) {
     <p><strong>{words.loss_in_paris(points)}</strong></p>
   }
-  if outlook.days_late_after_showing(state.journey, @price, wagons_to: @wagons_to) is some(days) {
+  if warnings.days_late_after_showing(state.journey, @price, wagons_to: @wagons_to) is some(days) {
     <p><strong>"After this showing she’d be about {words.days(days)} late."</strong></p>
   }
   <MoveButton

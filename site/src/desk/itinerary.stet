@@ -6,7 +6,7 @@ import extra/sortable { Sortable }
 import ../rules/almanac { last_day }
 import ../rules/itinerary { Showings, Stop, Waiting, most_showings, most_waiting }
 import ../rules/journey { Journey }
-import ../rules/outlook
+import ../rules/outlook/dates
 import ../rules/rumor { hours_per_day }
 import ../rules/talk
 import ../rules/towns { Town }
@@ -137,7 +137,7 @@ Line is fields.Fields
 
 fn lines_of(journey: Journey) -> List<Line> {
   var lines = List<Line>()
-  for number, arrival in outlook.timetable(journey) {
+  for number, arrival in dates.timetable(journey) {
     (town, hour) = (arrival.town, arrival.opening_day * hours_per_day)
     lines.push(Line {
       number,

@@ -1,7 +1,5 @@
 // What "Show her" says of Paris's astonishment, and of being late.
-import random
 import test_tabs { css }
-import ../rules/game
 import ../rules/journey { Move }
 import ../rules/publicity { Commission }
 import ../rules/rumor { Tale }

@@ -2,7 +2,8 @@
 import ../art/poster { Poster }
 import ../plans { Carrier }
 import ../rules/almanac
-import ../rules/outlook
+import ../rules/outlook/dates
+import ../rules/outlook/warnings
 import ../rules/publicity { Commission, Medium, handbill_reach }
 import ../rules/rumor { Rumor, Tale, hours_per_day }
 import ../rules/talk
@@ -39,7 +40,7 @@ pub view Spread(draft: Rumor) {
     {timing(draft, plans.town)}
     if not @is_sent {
       {gain(draft, plans.town)}
-      if outlook.loss_to_rumor(state.journey, draft) is some(points) {
+      if warnings.loss_to_rumor(state.journey, draft) is some(points) {
         <strong>" {words.loss_in_paris(points)}"</strong>
       }
     }
@@ -118,7 +119,7 @@ fn timing(rumor: Rumor, town: Town) -> Text {
 
 fn gain(rumor: Rumor, town: Town) -> Text {
   if rumor.arrival(town) is none { return "" }
-  arrival = outlook.first_arrival(state.journey, town)
+  arrival = dates.first_arrival(state.journey, town)
   hour = arrival.opening_day * hours_per_day
   sent = state.journey.rumors
   before = talk.in_town(sent, town, hour).excitement

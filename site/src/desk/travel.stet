@@ -2,7 +2,9 @@
 import icons { Icon }
 import ../rules/almanac
 import ../rules/giraffe { Bales, Lodging, cart_bales, coat_days, hardship }
-import ../rules/outlook
+import ../rules/outlook/dates
+import ../rules/outlook/distances
+import ../rules/outlook/road_ahead
 import ../rules/roads
 import ../rules/towns { Town }
 import ../state
@@ -54,11 +56,11 @@ fn road_hint(to: Town, road: roads.Road) -> Text {
   journey = state.journey
   walked = if journey.giraffe.place is :on_road(_, _, stages) { stages } else { 0 }
   var hint = words.days(road.stages - walked) + if road.is_steep { ", steep." } else { "." }
-  if outlook.stages_before_tiring(journey, to) is some(stages) {
+  if road_ahead.stages_before_tiring(journey, to) is some(stages) {
     hint += " She’ll tire after {stages}."
   }
 
-  if outlook.goes_hungry(journey, to) { hint += " Not enough hay!" }
+  if road_ahead.goes_hungry(journey, to) { hint += " Not enough hay!" }
   hint
 }
 
@@ -98,11 +100,11 @@ view Market() {
 }
 
 view Progress() {
-  arrival = outlook.likely_arrival(state.journey, :paris)
+  arrival = dates.likely_arrival(state.journey, :paris)
   is_late = arrival > almanac.last_day
 
   <p class="progress" class.late={is_late}>
-    "Paris is {words.stages(outlook.stages_on_route(state.journey))} away. "
+    "Paris is {words.stages(distances.stages_on_route(state.journey))} away. "
     if is_late {
       "At her usual pace she’ll be {words.days(arrival - almanac.last_day)} late!"
     } else {

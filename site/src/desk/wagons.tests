@@ -1,7 +1,5 @@
 // Sending wagons from "Show her".
-import random
 import test_tabs { BrowserTab, css, role }
-import ../rules/game
 import ../rules/journey { Move }
 import ../rules/publicity { Commission }
 import ../rules/rumor { Courier }

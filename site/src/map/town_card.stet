@@ -3,7 +3,7 @@ import ../desk/focus
 import ../plans
 import ../rules/almanac
 import ../rules/crowd { Temper }
-import ../rules/outlook
+import ../rules/outlook/dates as outlook
 import ../rules/rumor { Rumor, hours_per_day }
 import ../rules/talk { Talk }
 import ../rules/towns { Town }

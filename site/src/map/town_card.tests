@@ -3,7 +3,7 @@ import ../rules/almanac
 import ../rules/game { Game }
 import ../rules/itinerary { Stop }
 import ../rules/journey { Journey, Move }
-import ../rules/outlook
+import ../rules/outlook/distances
 import ../rules/publicity { Commission }
 import ../rules/roads
 import ../rules/talk
@@ -183,7 +183,7 @@ test "on a journey's last days, a card marks her coming to just the towns that s
       game = Game { seed, moves: moves[..count] }
       journey = game.latest()
       save_elsewhere(tab, game)
-      for town in Town.all.filter(other => outlook.stages_to(journey, other) <= 4) {
+      for town in Town.all.filter(other => distances.stages_to(journey, other) <= 4) {
         tab.press_in("Look at {town.label}", "enter")
         is_marked = tab.count(css("text.arrival")) == 1
         expect (town, is_marked) == (town, could_set_out_for(journey, town))

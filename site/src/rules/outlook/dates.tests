@@ -1,29 +1,12 @@
-import ../testing/journeys { planned, rested_in_fontainebleau, stops_at, walk_to, wettest_seeds }
-import ../testing/model
-import ../testing/plain_dates { plain_arrival, plain_timetable }
-import ./game { Game }
-import ./itinerary { Revision }
-import ./publicity { Commission }
+import ../../testing/journeys { planned, stops_at, walk_to, wettest_seeds }
+import ../../testing/model
+import ../../testing/plain_dates { plain_arrival, plain_timetable }
+import ../game { Game }
 
-expect next_city(Journey(1)) == :avignon
 expect likely_arrival(Journey(1), :marseille) == 0
 
 // That's six stages, showings at Aix and Avignon, and two rests.
 expect likely_arrival(Journey(1), :valence) == 10
-
-// Nîmes and Avignon are only a day from Arles, which is too soon for a rumor to work.
-expect next_city(Game { seed: 1, moves: [:walk(:arles), :walk(:arles)] }.latest()) == :grenoble
-
-test "the climb to Gap is too much for her in one go" {
-  at_aix = Game { seed: 1, moves: [:walk(:aix)] }.latest()
-  expect stages_before_tiring(at_aix, :gap) == 2
-  expect stages_before_tiring(at_aix, :avignon) is none
-}
-
-test "from the road, the way back is through the town ahead" {
-  climbing = Game { seed: 1, moves: [:walk(:aix), :walk(:gap)] }.latest()
-  expect stages_to(climbing, :gap) == 2 and stages_to(climbing, :aix) == 5
-}
 
 fn dates(game: Game) -> List<Text> {
   timetable(game.latest()).map(arrival => "{arrival.town.label} {almanac.date(arrival.day)}")
@@ -50,24 +33,6 @@ test "a later stop's waiting isn't spent while she's passing through it" {
 test "her wait in the first stop doesn't delay a town off the route, or the one that she's in" {
   journey = planned([Stop { town: :marseille, waiting: 2, showings: 0 }]).latest()
   expect [Town.arles, :toulon, :marseille].map(town => likely_arrival(journey, town)) == [4, 2, 0]
-}
-
-test "a showing in the first stop isn't counted twice in its warning about Paris" {
-  var game = planned([], rested_in_fontainebleau())
-  for revision in [
-    Revision.add(:fontainebleau),
-    :set_stay(Stop { town: :fontainebleau, waiting: 4 }),
-  ] {
-    game.plan(revision)
-  }
-
-  game.play(:hire(Commission { medium: :peddler(:fontainebleau), tale: :plain }))
-  for _ in 0..4 { game.play(:rest(:field)) }
-  journey = game.latest()
-  game.play(:show(10))
-  news = game.latest().rumors[journey.rumors.size]
-  expect dates(game) == timetable(journey).map(arrival => "Paris {almanac.date(arrival.day)}")
-  expect loss_to_showing(journey, 10) == talk.spoiled_by(news, likely_arrival(journey, :paris) * 24)
 }
 
 // The journey before each move of a random game.
