@@ -200,6 +200,10 @@ pub fn Journey.foreseen_after_showing(self, price: Price, wagons_to: Town?) -> J
   shown
 }
 
+// The news that has been sent since an earlier point of this journey. News is only ever added, so
+// it's at the end of the list.
+pub fn Journey.news_since(self, earlier: Journey) -> [Rumor] { @rumors[earlier.rumors.size..] }
+
 // Paris and a town at the first hour of today. talk.stet proves that these depend only on the news
 // that has arrived by then.
 spec fn Journey.astonishment_this_morning(self) -> Percent { talk.astonishment(@rumors, @day * 24) }

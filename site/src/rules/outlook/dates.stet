@@ -52,6 +52,7 @@ pub data Arrival { town: Town, day: Int, opening_day: Int }
 // When she'd come to each town if she left after `first_stay`, bought nothing, rested in a field
 // when tired, and met only calm crowds. From the next town on, she counts as fed.
 fn arrivals(journey: Journey, first_stay: Stop?, way: [Visit]) -> List<Arrival> {
+  // Every date is worked out here, so this is the one place that has to hide the later weather.
   weather = journey.foreseen().almanac
   var rehearsal = Rehearsal { weather, day: journey.day, animal: journey.giraffe }
   if first_stay is some(stop) { rehearsal.stay(stop) }
@@ -77,14 +78,13 @@ pub fn timetable(journey: Journey) -> List<Arrival> {
 // The town that she's in is dated today, and has any waiting that's left if it's the first stop.
 // A town off the route is dated as if she left for it now, by the shortest way.
 pub fn first_arrival(journey: Journey, town: Town) -> Arrival {
-  seen = journey.foreseen()
-  if seen.town() == town {
-    waiting = seen.itinerary.current(seen.giraffe.place)?.waiting else 0
-    return Arrival { town, day: seen.day, opening_day: seen.day + waiting }
+  if journey.town() == town {
+    waiting = journey.itinerary.current(journey.giraffe.place)?.waiting else 0
+    return Arrival { town, day: journey.day, opening_day: journey.day + waiting }
   }
 
-  if timetable(seen).first_where(arrival => arrival.town == town) is some(first) { return first }
-  arrivals(seen, none, shortest_way(seen, town)).last() else panic("she isn't there yet")
+  if timetable(journey).first_where(arrival => arrival.town == town) is some(first) { return first }
+  arrivals(journey, none, shortest_way(journey, town)).last() else panic("she isn't there yet")
 }
 
 pub fn likely_arrival(journey: Journey, town: Town) -> Int { first_arrival(journey, town).day }

@@ -23,12 +23,12 @@ pub fn loss_to_rumor(journey: Journey, rumor: Rumor) -> Int? {
   loss_by(likely_arrival(journey, :paris), rumor, journey.astonishment())
 }
 
-// The same for the news that a showing would make, after which she leaves later and more tired.
+// The same for a showing, which makes one piece of news at most. She leaves later and more tired.
 pub fn loss_to_showing(journey: Journey, price: Price, wagons_to: Town? = none) -> Int? {
   claim if result is some(points) { points <= journey.astonishment() }
 
   shown = try journey.foreseen_after_showing(price, wagons_to)
-  news = try shown.rumors.get(journey.rumors.size)
+  news = try shown.news_since(journey).first()
   loss_by(likely_arrival(shown, :paris), news, journey.astonishment())
 }
 
