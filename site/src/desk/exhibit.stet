@@ -1,6 +1,6 @@
 // Setting the admission fee and sending wagons, with a forecast of the crowd that they'd draw.
 import ../plans
-import ../rules/box_office { Price }
+import ../rules/box_office { Price, usual_price }
 import ../rules/crowd { Mood, Showing }
 import ../rules/journey { Move }
 import ../rules/outlook/warnings
@@ -14,7 +14,7 @@ import ./choice { Choice }
 import ./move_button { MoveButton }
 
 pub view Exhibit(town: Town) {
-  live price = plans.price else Price(town.top_price / 2)
+  live price = plans.price else usual_price(town)
   live wagons_to = plans.wagons_to
   live showing = state.journey.showing(town, @price, wagons_to: @wagons_to)
 

@@ -3,12 +3,10 @@ import fields
 import icons { Icon }
 import extra/data_table
 import extra/sortable { Sortable }
-import ../rules/almanac { last_day }
+import ../rules/almanac
 import ../rules/itinerary { Showings, Stop, Waiting, most_showings, most_waiting }
 import ../rules/journey { Journey }
-import ../rules/outlook/dates
-import ../rules/rumor { hours_per_day }
-import ../rules/talk
+import ../rules/outlook/dates { Arrival }
 import ../rules/towns { Town }
 import ../state
 import ../words
@@ -124,28 +122,18 @@ view NewStop() {
   }
 }
 
-data Line {
-  number: Int,
-  town: Town,
-  day: Int,
-  opening_day: Int,
-  excitement: Int,
-  astonishment: Int?,
-}
+data Line { number: Int, arrival: Arrival, excitement: Int, astonishment: Int? }
 
 Line is fields.Fields
 
 fn lines_of(journey: Journey) -> List<Line> {
   var lines = List<Line>()
   for number, arrival in dates.timetable(journey) {
-    (town, hour) = (arrival.town, arrival.opening_day * hours_per_day)
     lines.push(Line {
       number,
-      town,
-      day: arrival.day,
-      opening_day: arrival.opening_day,
-      excitement: talk.in_town(journey.rumors, town, hour).excitement,
-      astonishment: if town == :paris { talk.astonishment(journey.rumors, hour) } else { none },
+      arrival,
+      excitement: arrival.excitement(journey.rumors),
+      astonishment: arrival.astonishment(journey.rumors),
     })
   }
 
@@ -155,8 +143,8 @@ fn lines_of(journey: Journey) -> List<Line> {
 view Timetable() {
   live lines = lines_of(state.journey)
   live columns = [
-    data_table.column("town", "Town", sortable: false),
-    data_table.column("day", "Date", sortable: false),
+    data_table.column("arrival.town", "Town", sortable: false),
+    data_table.column("arrival.day", "Date", sortable: false),
     data_table.column("excitement", "She’d find it", sortable: false),
   ]
 
@@ -166,15 +154,19 @@ view Timetable() {
 
   <data_table.Table table={@table} label="The towns ahead" cards={false} class="timetable">
     view cell(line, field) {
+      arrival = line.arrival
+      is_late = almanac.days_late(arrival.day) is not none
       match field {
-        "town" => <b>{line.town.label}</b>
-        "day" => <span class.late={line.day > last_day}>
-          {almanac.date(line.day)}
-          if line.day > last_day { ", late" }
+        "arrival.town" => <b>{arrival.town.label}</b>
+        "arrival.day" => <span class.late={is_late}>
+          {almanac.date(arrival.day)}
+          if is_late { ", late" }
         </span>
         else => <span>
           "{line.excitement}% excited"
-          if line.opening_day > line.day { " " <i>"on {almanac.date(line.opening_day)}"</i> }
+          if arrival.opening_day > arrival.day {
+            " " <i>"on {almanac.date(arrival.opening_day)}"</i>
+          }
           if line.astonishment is some(points) { ", " <b>"{points}% astonished"</b> }
         </span>
       }

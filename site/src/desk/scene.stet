@@ -2,7 +2,7 @@
 import ../art/giraffe_figure { GiraffeFigure }
 import ../art/people { Crowd, HayCart, Keeper }
 import ../art/scenery { Hills, Poplars, Rain, Skyline }
-import ../rules/box_office { Price }
+import ../rules/box_office { usual_price }
 import ../rules/crowd { Showing }
 import ../rules/towns { Town }
 import ../state
@@ -64,7 +64,7 @@ view Townsfolk(town: Town) {
       <text x="527" y="-92">{words.remark(showing)}</text>
     }
   } else {
-    <Crowd size={state.journey.showing(town, Price(town.top_price / 2)).crowd} mood={none}/>
+    <Crowd size={state.journey.showing(town, usual_price(town)).crowd} mood={none}/>
   }
 }
 

@@ -120,10 +120,8 @@ fn timing(rumor: Rumor, town: Town) -> Text {
 fn gain(rumor: Rumor, town: Town) -> Text {
   if rumor.arrival(town) is none { return "" }
   arrival = dates.first_arrival(state.journey, town)
-  hour = arrival.opening_day * hours_per_day
-  sent = state.journey.rumors
-  before = talk.in_town(sent, town, hour).excitement
-  after = talk.in_town(sent + [rumor], town, hour).excitement
+  before = arrival.excitement(state.journey.rumors)
+  after = arrival.excitement(state.journey.rumors + [rumor])
   change = if after == before { "either way" } else { "up from {before}%" }
   finding = "{almanac.date(arrival.opening_day)} she’d find it {after}% excited, {change}."
   if arrival.opening_day == arrival.day or state.journey.town() == town { return " On {finding}" }

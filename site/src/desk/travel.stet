@@ -54,8 +54,8 @@ view Roads() {
 
 fn road_hint(to: Town, road: roads.Road) -> Text {
   journey = state.journey
-  walked = if journey.giraffe.place is :on_road(_, _, stages) { stages } else { 0 }
-  var hint = words.days(road.stages - walked) + if road.is_steep { ", steep." } else { "." }
+  length = words.days(journey.giraffe.stages_left(road.stages))
+  var hint = length + if road.is_steep { ", steep." } else { "." }
   if road_ahead.stages_before_tiring(journey, to) is some(stages) {
     hint += " She’ll tire after {stages}."
   }
@@ -101,12 +101,12 @@ view Market() {
 
 view Progress() {
   arrival = dates.likely_arrival(state.journey, :paris)
-  is_late = arrival > almanac.last_day
+  days_late = almanac.days_late(arrival)
 
-  <p class="progress" class.late={is_late}>
+  <p class="progress" class.late={days_late is not none}>
     "Paris is {words.stages(distances.stages_on_route(state.journey))} away. "
-    if is_late {
-      "At her usual pace she’ll be {words.days(arrival - almanac.last_day)} late!"
+    if days_late is some(days) {
+      "At her usual pace she’ll be {words.days(days)} late!"
     } else {
       "At her usual pace she’d be there about {almanac.date(arrival)}."
     }

@@ -59,6 +59,7 @@ view StopButton(town: Town) {
 
 const chart_days = 18
 const day_width = 14
+const chart_width = chart_days * day_width
 const baseline = 80
 
 fn forecast(rumors: [Rumor], town: Town, today: Int) -> List<Talk> {
@@ -76,22 +77,24 @@ view ExcitementChart(town: Town) {
   last_date = almanac.date(state.journey.day + chart_days - 1)
 
   <svg
-    viewBox="0 0 {chart_days * day_width} 96"
+    viewBox="0 0 {chart_width} 96"
     role="img"
     aria-label="Excitement in {town.label}, day by day"
   >
-    <path class="grid" d="M0 20h252M0 50h252M0 80h252"/>
+    <path class="grid" d="M0 20h{chart_width}M0 50h{chart_width}M0 {baseline}h{chart_width}"/>
     if @drafted is some(days) { <g class="drafted"><Bars days={days}/></g> }
     <g class="sent"><Bars days={@sent}/></g>
     if outlook.can_go_to(state.journey, town) {
       <Arrival day={outlook.likely_arrival(state.journey, town)}/>
     }
     if @is_quiet {
-      <text class="quiet" x="126" y="69" text-anchor="middle">"No excitement by {last_date}."</text>
+      <text class="quiet" x={chart_width / 2} y="69" text-anchor="middle">
+        "No excitement by {last_date}."
+      </text>
     }
     <text x="0" y="93">"Today"</text>
-    <text x="126" y="93" text-anchor="middle">"excitement, day by day"</text>
-    <text x="252" y="93" text-anchor="end">{last_date}</text>
+    <text x={chart_width / 2} y="93" text-anchor="middle">"excitement, day by day"</text>
+    <text x={chart_width} y="93" text-anchor="end">{last_date}</text>
   </svg>
 }
 
@@ -111,7 +114,7 @@ view Bars(days: [Talk]) {
 // A date that's past the chart's days is written at its end, with no mark.
 view Arrival(day: Int) {
   ahead = day - state.journey.day
-  x = min(ahead * day_width + day_width / 2, chart_days * day_width)
+  x = min(ahead * day_width + day_width / 2, chart_width)
   is_on_left = ahead < chart_days / 2
 
   if ahead < chart_days { <path class="arrival" d="M{x} 4V{baseline}"/> }

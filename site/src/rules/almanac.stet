@@ -7,6 +7,11 @@ import ./towns { Town }
 // Day 0 is 20 May 1827, and the king expects her in eight weeks, by 15 July.
 pub const last_day = 56
 
+// How late she'd be if she came to a town on this day, or none if that's in time.
+pub fn days_late(day: Int) -> Int? {
+  if day > last_day { day - last_day } else { none }
+}
+
 const landing = time.Date { year: 1827, month: 5, day: 20 }
 
 const months: List<Text> = [

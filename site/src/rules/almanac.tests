@@ -6,6 +6,8 @@ expect [72, 73, 103, 104].map(date) == ["31 July", "1 August", "31 August", "1 S
 expect [133, 134, 225, 226, 285].map(date)
   == ["30 September", "1 October", "31 December", "1 January 1828", "29 February 1828"]
 
+expect [0, 56, 57, 60].map(days_late) == [none, none, 1, 4]
+
 expect Almanac(1) == Almanac(1) and Almanac(1) != Almanac(2)
 
 test "every journey begins in fine weather, among sober people" (seed: Int) {

@@ -7,6 +7,9 @@ pub const sous_per_franc = 20
 // An admission fee, in sous.
 pub type Price = Int where 1 <= it <= 40
 
+// The price until the player chooses another.
+pub fn usual_price(town: Town) -> Price { Price(town.top_price / 2) }
+
 // The residents in `first..end` each bought a ticket.
 data Sale { town: Town, first: Int, end: Int }
 

@@ -50,6 +50,11 @@ pub fn Giraffe.new() -> Giraffe {
 
 pub fn Giraffe.is_tired(self) -> Bool { @fatigue >= tired_at }
 
+// What's left of a way of this many stages, which begins with any road that she's on.
+pub fn Giraffe.stages_left(self, stages: Int) -> Int {
+  if @place is :on_road(_, _, walked) { stages - walked } else { stages }
+}
+
 // The road that she'd take toward a town. Once she has set out, she doesn't turn back.
 pub fn Giraffe.road_to(self, town: Town) -> roads.Road? {
   claim if @place is :in_town(here) { result == roads.between(here, town) }

@@ -4,6 +4,8 @@ import ../crowd { Mood }
 import ../giraffe { Giraffe }
 import ../itinerary { Stop, Visit }
 import ../journey { Journey }
+import ../rumor { Rumor, hours_per_day }
+import ../talk { Percent }
 import ../towns { Town }
 import ./distances { shortest_way }
 
@@ -48,6 +50,16 @@ fn Rehearsal.walk_to(edit self, town: Town) {
 
 // She comes on `day`, and is first shown on the morning of `opening_day`, after any waiting.
 pub data Arrival { town: Town, day: Int, opening_day: Int }
+
+// How excited this news would have made the town on the morning of her opening day.
+pub fn Arrival.excitement(self, rumors: [Rumor]) -> Percent {
+  talk.in_town(rumors, @town, @opening_day * hours_per_day).excitement
+}
+
+// The same for Paris's astonishment, which is none for any other town.
+pub fn Arrival.astonishment(self, rumors: [Rumor]) -> Percent? {
+  if @town == :paris { talk.astonishment(rumors, @opening_day * hours_per_day) } else { none }
+}
 
 // When she'd come to each town if she left after `first_stay`, bought nothing, rested in a field
 // when tired, and met only calm crowds. From the next town on, she counts as fed.

@@ -7,13 +7,12 @@ pub fn shortest_way(journey: Journey, town: Town) -> List<Visit> {
   Itinerary().route(journey.giraffe, town)
 }
 
-fn stages_left(journey: Journey, way: [Visit]) -> Int {
-  walked = if journey.giraffe.place is :on_road(_, _, stages) { stages } else { 0 }
-  way.sum(visit => visit.hop.stages()) - walked
+fn stages_along(journey: Journey, way: [Visit]) -> Int {
+  journey.giraffe.stages_left(way.sum(visit => visit.hop.stages()))
 }
 
 pub fn stages_to(journey: Journey, town: Town) -> Int {
-  stages_left(journey, shortest_way(journey, town))
+  stages_along(journey, shortest_way(journey, town))
 }
 
-pub fn stages_on_route(journey: Journey) -> Int { stages_left(journey, journey.route()) }
+pub fn stages_on_route(journey: Journey) -> Int { stages_along(journey, journey.route()) }

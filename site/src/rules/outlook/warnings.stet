@@ -1,5 +1,5 @@
 // What a showing or a rumor would cost by the time she's in Paris, in days or in astonishment.
-import ../almanac { last_day }
+import ../almanac
 import ../box_office { Price }
 import ../journey { Journey }
 import ../rumor { Rumor, hours_per_day }
@@ -12,8 +12,7 @@ import ./dates { likely_arrival }
 pub fn days_late_after_showing(journey: Journey, price: Price, wagons_to: Town? = none) -> Int? {
   shown = try journey.foreseen_after_showing(price, wagons_to)
   if shown.town() == :paris { return none }
-  arrival = likely_arrival(shown, :paris)
-  if arrival > last_day { arrival - last_day } else { none }
+  almanac.days_late(likely_arrival(shown, :paris))
 }
 
 // What this news alone will have cost in Paris by her date there, or none if she'd get there first.
