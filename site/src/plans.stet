@@ -8,27 +8,64 @@ import ./rules/rumor { Courier, Rumor, Tale }
 import ./rules/towns { Town }
 import ./state
 
-var chosen_town: Town? = none
+// Everything that the player has chosen. Each lasts for as long as `carried_over` says.
+data Choices {
+  tab: Tab? = none,
+  town: Town? = none,
+  price: Price? = none,
+  wagons_to: Town? = none,
+  carrier: Carrier = :peddler,
+  tale: Tale = :plain,
+  prefers_her_route: Bool = false,
+}
 
-// The town whose prospects are shown, and to which a peddler would be sent.
-pub live town = @chosen_town else next_city(state.journey)
+// All that can make a choice lapse. `town` is none on the road, and `last_walk` is a day.
+data Situation { seed: Int, day: Int, town: Town?, last_walk: Int?, shows_verdict: Bool }
 
-pub fn look_at(other: Town) { @chosen_town = other }
+// What's left of the choices once things have moved on. One that isn't named here lasts until
+// there's a new journey.
+fn Choices.carried_over(self, before: Situation, now: Situation) -> Choices {
+  if now.seed != before.seed { return Choices {} }
+  is_elsewhere = now.town != before.town
 
-// The nearest city to the north that news still has time to get to before she does.
-fn next_city(journey: Journey) -> Town {
-  last_town = match journey.giraffe.place {
-    :in_town(from) | :on_road(from, _, _) => from
-  }
+  // Another tab may have walked her out of the town and back.
+  has_left = is_elsewhere or now.last_walk != before.last_walk
 
-  ahead = Town.all.filter(city => {
-    city.is_city and city.y < last_town.y and roads.distance(last_town, city) > 1
-  })
+  var left = self
+  if has_left { left.price = none }
+  if has_left or now.day != before.day { left.wagons_to = none }
+  if is_elsewhere and now.town == left.town { left.town = none }
 
-  ahead.min_by(city => (distances.stages_to(journey, city), city.y)) else :paris
+  // A replay moves her too, and mustn't turn the desk away from the accounts.
+  if is_elsewhere and not now.shows_verdict { left.tab = none }
+  left
 }
 
 live here = state.journey.town()
+
+live situation = Situation {
+  seed: state.seed,
+  day: state.journey.day,
+  town: @here,
+  last_walk: state.journey.journal.last_where(entry => entry.move is :walk(_))?.day,
+  shows_verdict: state.verdict_shown is not none,
+}
+
+var kept = Choices {}
+var kept_in = @situation
+
+// A choice lapses here at once, so that wagons are never forecast from a town that they don't
+// serve.
+live choices = @kept.carried_over(@kept_in, @situation)
+
+fn keep(take latest: Choices) { (@kept, @kept_in) = (latest, @situation) }
+
+// This stops a choice that has lapsed from coming back, as it might when she returns to a town.
+task forget_what_has_lapsed {
+  restart on @situation
+
+  keep(@choices)
+}
 
 pub table Tab | label: Str {
   exhibit     | "Show her"
@@ -51,64 +88,64 @@ fn Tab.is_open(self, place: Town?, is_over: Bool) -> Bool {
 
 pub live open_tabs = Tab.all.filter(other => other.is_open(@here, state.verdict_shown is not none))
 
-var chosen_tab: Tab? = none
-
-pub live tab = if @chosen_tab is some(chosen) and @open_tabs.has(chosen) {
+pub live tab = if @choices.tab is some(chosen) and @open_tabs.has(chosen) {
   chosen
 } else {
   @open_tabs[0]
 }
 
-pub fn turn_to(other: Tab) { @chosen_tab = other }
+pub fn turn_to(other: Tab) { keep(Choices { ..@choices, tab: other }) }
 
-// One stay in a town. If she leaves and comes back, that's another.
-data Stay { town: Town?, last_walk: Int? }
+live chosen_town = @choices.town
 
-live stay = Stay {
-  town: @here,
-  last_walk: state.journey.journal.last_where(entry => entry.move is :walk(_))?.day,
+// The town whose prospects are shown, and to which a peddler would be sent.
+pub live town = @chosen_town else next_city(state.journey)
+
+pub fn look_at(other: Town) { keep(Choices { ..@choices, town: other }) }
+
+// The nearest city to the north that news still has time to get to before she does.
+fn next_city(journey: Journey) -> Town {
+  last_town = match journey.giraffe.place {
+    :in_town(from) | :on_road(from, _, _) => from
+  }
+
+  ahead = Town.all.filter(city => {
+    city.is_city and city.y < last_town.y and roads.distance(last_town, city) > 1
+  })
+
+  ahead.min_by(city => (distances.stages_to(journey, city), city.y)) else :paris
 }
 
-// Each choice says what it was made for, so it lapses at once, whichever tab moves her on.
-var chosen_price: (Price, Stay)? = none
-var chosen_wagons: (Town?, Stay, Int)? = none
+// This is none until a price is chosen.
+pub live price = @choices.price
 
-// This is none until a price is chosen, and lasts until she leaves the town.
-pub live price: Price? = if @chosen_price is some((sous, stay)) and stay == @stay {
-  sous
-} else {
-  none
-}
+// They stay chosen even if they can no longer be afforded.
+pub live wagons_to = @choices.wagons_to
 
-// These last until a day passes, even if they can no longer be afforded.
-pub live wagons_to: Town? = if @chosen_wagons is some((to, stay, day))
-    and stay == @stay
-    and day == state.journey.day {
-  to
-} else {
-  none
-}
+pub fn choose_price(sous: Price) { keep(Choices { ..@choices, price: sous }) }
 
-pub fn choose_price(sous: Price) { @chosen_price = (sous, @stay) }
+pub fn choose_wagons(to: Town?) { keep(Choices { ..@choices, wagons_to: to }) }
 
-pub fn choose_wagons(to: Town?) { @chosen_wagons = (to, @stay, state.journey.day) }
-
+// A Carrier is one of the three tiles that the player picks from. With a peddler's town and way
+// added, it becomes a Medium, which is what's paid for and saved. A Courier is whoever then takes
+// the news along the roads, and sets its pace and loudness. Some of those are hired by nobody.
 pub table Carrier | label: Str  | courier: Courier | order: Str {
   peddler         | "Peddler"   | :peddler         | "Send the peddler"
   handbills       | "Handbills" | :handbills       | "Print the handbills"
   gazette         | "Gazette"   | :gazette         | "Run it in the gazette"
 }
 
-pub var carrier = Carrier.peddler
-pub var tale = Tale.plain
+pub live carrier = @choices.carrier
+pub live tale = @choices.tale
+live prefers_her_route = @choices.prefers_her_route
 
-pub fn choose_carrier(other: Carrier) { @carrier = other }
+pub fn choose_carrier(other: Carrier) { keep(Choices { ..@choices, carrier: other }) }
 
-pub fn choose_tale(other: Tale) { @tale = other }
+pub fn choose_tale(other: Tale) { keep(Choices { ..@choices, tale: other }) }
 
-var prefers_her_route = false
-
-pub fn choose_way(is_her_route: Bool) { @prefers_her_route = is_her_route }
+pub fn choose_way(is_her_route: Bool) {
+  keep(Choices { ..@choices, prefers_her_route: is_her_route })
+}
 
 // This is none unless the town is ahead on her route.
 pub live peddler_on_route = state.journey.peddler_on_route(@town)
@@ -130,18 +167,4 @@ pub live draft: Rumor? = if @tab == :spread and @here is some(from) {
   @commission.rumor(from, state.journey.hour())
 } else {
   none
-}
-
-task start_afresh_in_each_place {
-  restart on @here
-
-  if state.verdict_shown is none { @chosen_tab = none }
-  if @here == @chosen_town { @chosen_town = none }
-}
-
-task start_afresh_in_each_game {
-  restart on state.seed
-
-  (@chosen_town, @chosen_tab, @carrier, @tale) = (none, none, :peddler, :plain)
-  (@prefers_her_route, @chosen_price, @chosen_wagons) = (false, none, none)
 }

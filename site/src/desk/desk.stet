@@ -32,6 +32,8 @@ pub view Desk() {
     <tabs.Panel id="desk" class="panel">
       match plans.tab {
         :exhibit => if state.journey.town() is some(town) {
+          // The key takes the focus off its controls when they come to be for another town or
+          // journey, so that a key press meant for the old one can't set a price or open the gates.
           <Exhibit key={(state.seed, town)} town={town}/>
         }
         :spread => if plans.draft is some(draft) { <Spread draft={draft}/> }
