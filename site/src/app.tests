@@ -7,7 +7,8 @@ import ./rules/outlook/distances
 import ./rules/talk
 import ./rules/towns { Town }
 import ./testing/helpers {
-  figures, listed_dates, open_after, open_game, open_gates, open_save, save_elsewhere, stops,
+  figures, listed_dates, open_after, open_game, open_gates, open_save, save_elsewhere, spend_time,
+  stops,
 }
 import ./testing/journeys { planned }
 import ./testing/model
@@ -41,6 +42,30 @@ test "the instructions open and close" {
 
   tab.press("escape")
   expect not tab.is_visible("How to walk a giraffe to Paris")
+}
+
+test "the first few moves in README.md give the figures that it says" {
+  tab = open_tab("/")
+  expect figures(tab)[0] == "20 May" and tab.texts(css("#forecast dd"))[..2] == ["8 sous", "1,750"]
+  spend_time(tab, open_gates)
+  expect figures(tab)[1] == "700 fr"
+
+  tab.click("Spread the word")
+  expect tab.is_checked("The truth") and tab.value("Town") == "avignon"
+  expect tab.texts(css(".cost")) == ["75 fr"]
+  expect tab.has_text(css("#effect"), "On 25 May she’d find it 16% excited, up from 4%.")
+  for label in ["Send the peddler", "Travel", "Fill the cart"] { tab.click(label) }
+  spend_time(tab, "To Aix")
+  expect figures(tab)[..2] == ["22 May", "465 fr"]
+
+  expect tab.texts(css("#forecast dd"))[..2] == ["13 sous", "892"]
+  spend_time(tab, open_gates)
+  expect figures(tab)[1] == "1,044 fr"
+
+  tab.click("Travel")
+  spend_time(tab, "To Avignon")
+  expect (figures(tab)[0], figures(tab)[3]) == ("25 May", "8") and tab.is_visible("Tired")
+  expect tab.has_text(css("#audience"), "Avignon is 16% excited")
 }
 
 test "starting over asks first" {
