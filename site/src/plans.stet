@@ -51,11 +51,11 @@ live situation = Situation {
   shows_verdict: state.verdict_shown is not none,
 }
 
+// The choices as they stood in the latest situation that has been noted.
 var kept = Choices {}
 var kept_in = @situation
 
-// A choice lapses here at once, so that wagons are never forecast from a town that they don't
-// serve.
+// A choice lapses here at once, so the page is never drawn with the last town's wagons.
 live choices = @kept.carried_over(@kept_in, @situation)
 
 fn keep(take latest: Choices) { (@kept, @kept_in) = (latest, @situation) }
@@ -96,6 +96,7 @@ pub live tab = if @choices.tab is some(chosen) and @open_tabs.has(chosen) {
 
 pub fn turn_to(other: Tab) { keep(Choices { ..@choices, tab: other }) }
 
+// With a value of its own, another choice doesn't set off a new search for the next city.
 live chosen_town = @choices.town
 
 // The town whose prospects are shown, and to which a peddler would be sent.

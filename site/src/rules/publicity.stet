@@ -12,9 +12,8 @@ pub const handbill_reach = 6
 // This is more stages than lie between any two towns.
 const whole_kingdom = 99
 
-// What's hired to spread a rumor, and where it's sent. Its news travels with a Courier of that
-// name. A peddler who goes along her route takes his own copy of the stops that come before his
-// town.
+// What's hired to spread a rumor, and where it's sent. `Commission.rumor` gives it its Courier.
+// A peddler who goes along her route takes his own copy of the stops that come before his town.
 pub type Medium =
   | peddler(bound_for: Town)
   | peddler_on_route(via: List<Town>, bound_for: Town)
